@@ -1,0 +1,16 @@
+# Notes
+
+## Open questions about the spec
+- **Does "left of" allow stacking?** We say no. A window was left of another if it ended at or before the column where the other began, and it has to be wholly left of it afterward too. Six windows in a row therefore stay six columns, and some are minimized if their minimum widths don't fit, even where two rows of three would hold them. Windows that shared any column are in no order.
+- **May a small window of low priority stay when a larger one of higher priority has no room?** We say no: the spec minimizes the lowest priorities, so the small one goes too. The exception is a window that's too large for its screen even alone. It's minimized whatever its priority, and takes no others with it.
+- **What is disturbance?** The spec gives no measure. README.md gives ours.
+
+## Rules that must always hold
+1. The visible windows cover each occupied screen's usable area exactly: no pixel is bare, none is covered twice, and nothing sticks out.
+2. No window is made smaller than its minimum size.
+3. A window that was left of another is still left of it, if both are visible on one screen.
+4. No window is lost. Each is either shown or named as minimized, on the screen that the old C module assigned it to.
+5. A window is never minimized while one of lower priority is visible on its screen, unless it's too large for that screen.
+6. Nothing is minimized when all of a screen's windows can fit. Where the search can't settle that, the output says so.
+
+## Other rules
