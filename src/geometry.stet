@@ -1,0 +1,15 @@
+// Rectangles of pixels on the desktop. x grows to the right, and y grows downward.
+import json { Json }
+
+// The C module keeps its coordinates in 32 bits.
+pub const max_coordinate = 2_147_483_647
+
+pub type Coordinate = Int where -max_coordinate <= it <= max_coordinate
+pub type Length = Int where 0 <= it <= max_coordinate
+
+pub data Rect is Json { x: Coordinate, y: Coordinate, width: Length, height: Length }
+  where x + width <= max_coordinate and y + height <= max_coordinate, "ends beyond 2147483647"
+
+pub fn Rect.new(x: Coordinate, y: Coordinate, width: Length, height: Length) -> Rect {
+  Rect { x, y, width, height }
+}
