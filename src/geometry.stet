@@ -13,3 +13,11 @@ pub data Rect is Json { x: Coordinate, y: Coordinate, width: Length, height: Len
 pub fn Rect.new(x: Coordinate, y: Coordinate, width: Length, height: Length) -> Rect {
   Rect { x, y, width, height }
 }
+
+pub fn Rect.right(self) -> Int { @x + @width }
+pub fn Rect.bottom(self) -> Int { @y + @height }
+
+pub fn Rect.overlaps(self, other: Rect) -> Bool {
+  max(@x, other.x) < min(@right(), other.right())
+    and max(@y, other.y) < min(@bottom(), other.bottom())
+}

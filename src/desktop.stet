@@ -1,0 +1,70 @@
+// The input: the screens that are attached now, and the windows as they stood before the change.
+import json { Json }
+import ./geometry { Rect, max_coordinate }
+
+pub type Name = Text where not it.is_empty(), "can't be empty"
+pub type Pixels = Int where 1 <= it <= max_coordinate
+pub type Area = Rect where it.width > 0 and it.height > 0, "has to be at least 1 pixel each way"
+
+// `usable` leaves out panels and docks.
+pub data Screen is Json { name: Name, usable: Area }
+
+pub data Window is Json {
+  name: Name,
+  frame: Area,
+  screen: Name? = none,  // The screen that it belongs on, which may have been unplugged.
+  min_width: Pixels = 1,
+  min_height: Pixels = 1,
+  priority: Int = 0,  // The lowest are minimized first.
+}
+
+pub data Desktop is Json { screens: List<Screen>, windows: List<Window> }
+
+pub type Problem =
+  | no_screens
+  | repeated_screen(Text)
+  | repeated_window(Text)
+  | overlapping_screens(Text, Text)
+
+pub Problem is Shown {
+  fn text(self) -> LogLine {
+    match self {
+      :no_screens => "there has to be at least one screen"
+      :repeated_screen(name) => "two screens are named {name}"
+      :repeated_window(name) => "two windows are named {name}"
+      :overlapping_screens(first, second) => "the screens {first} and {second} overlap"
+    }
+  }
+}
+
+fn first_repeat(names: [Text]) -> Text? {
+  var seen = Set<Text>()
+  for name in names {
+    if seen.has(name) { return name }
+    seen.add(name)
+  }
+
+  none
+}
+
+pub fn parse(input: [u8]) -> Desktop {
+  desktop = json.decode_strict<Desktop>(input)
+  if desktop.screens.is_empty() { fail Problem.no_screens }
+  if first_repeat(desktop.screens.map(screen => screen.name)) is some(name) {
+    fail Problem.repeated_screen(name)
+  }
+
+  if first_repeat(desktop.windows.map(window => window.name)) is some(name) {
+    fail Problem.repeated_window(name)
+  }
+
+  for index, screen in desktop.screens {
+    for earlier in desktop.screens[..index] {
+      if earlier.usable.overlaps(screen.usable) {
+        fail Problem.overlapping_screens(earlier.name, screen.name)
+      }
+    }
+  }
+
+  desktop
+}

@@ -1,0 +1,43 @@
+const lid = `{"name":"lid","usable":{"x":0,"y":0,"width":100,"height":50}}`
+const mail = `{"name":"mail","frame":{"x":-5,"y":0,"width":10,"height":20}}`
+
+fn input(screens: [Str], windows: [Str]) -> Text {
+  "\{\"screens\":[{screens.join(",")}],\"windows\":[{windows.join(",")}]}"
+}
+
+test "a window needs only a name and a frame" {
+  expect parse(input([lid], [mail])).windows
+    == [Window { name: "mail", frame: Rect(-5, 0, 10, 20) }]
+}
+
+test "names have to differ, and there has to be a screen" {
+  expect parse(input([], [mail])) fails Problem.no_screens
+  expect parse(input([lid, lid], [])) fails Problem.repeated_screen("lid")
+  expect parse(input([lid], [mail, mail])) fails Problem.repeated_window("mail")
+}
+
+test "screens may touch, but not overlap" {
+  other = lid.replace("lid", "desk")
+  expect parse(input([lid, other.replace(`"x":0`, `"x":100`)], [])).screens.size == 2
+  expect parse(
+    input([lid, other.replace(`"x":0`, `"x":99`)], [])
+  ) fails Problem.overlapping_screens("lid", "desk")
+}
+
+test "a number out of range or a misspelled field is refused" {
+  (good, bad) = each(
+    (`"width":10`, `"width":0`),
+    (`"height":20`, `"height":-1`),
+    (`"x":-5`, `"x":2147483640`),
+    (`"x":-5`, `"x":-2147483648`),
+    (`"mail"`, `"mail","min_width":0`),
+    (`"mail"`, `"mail","minwidth":9`),
+  )
+  expect parse(input([lid], [mail.replace(good, bad)])) fails json.Error { .. }
+}
+
+test "damaged input is read or refused, without a panic" (position: u16, byte: u8) {
+  var bytes = input([lid], [mail]).into_bytes()
+  bytes[Int(position) % bytes.size] = byte
+  _ = parse(bytes) catch _ {}
+}

@@ -1,0 +1,35 @@
+// Works out what happens on each screen of a desktop.
+import ./desktop { Desktop, Screen, Window }
+import ./geometry { Rect }
+import ./legacy { Legacy, WindowRecord }
+
+// `grid` has an entry for each of `windows`, which are in the order of the input.
+pub data ScreenPlan { screen: Screen, windows: List<Window>, grid: List<Rect> }
+
+fn record_for(window: Window, screens: [Screen]) -> WindowRecord {
+  WindowRecord {
+    frame: window.frame,
+    screen: screens.find_where(screen => window.screen == screen.name),
+  }
+}
+
+pub fn for_desktop(desktop: Desktop) -> List<ScreenPlan> {
+  assignments = Legacy.assign_and_tile(
+    desktop.screens.map(screen => screen.usable),
+    desktop.windows.map(window => record_for(window, desktop.screens)),
+  )
+
+  var plans = List<ScreenPlan>()
+  for screen_index, screen in desktop.screens {
+    var windows = List<Window>(), grid = List<Rect>()
+    for index, assignment in assignments {
+      if assignment.screen != screen_index { continue }
+      windows.push(desktop.windows[index])
+      grid.push(assignment.cell)
+    }
+
+    plans.push(ScreenPlan { screen, windows, grid })
+  }
+
+  plans
+}
