@@ -18,6 +18,10 @@ pub data Window is Json {
   priority: Int = 0,  // The lowest are minimized first.
 }
 
+pub fn Window.fits_in(self, rect: Rect) -> Bool {
+  @min_width <= rect.width and @min_height <= rect.height
+}
+
 pub data Desktop is Json { screens: List<Screen>, windows: List<Window> }
 
 pub type Problem =

@@ -21,3 +21,21 @@ pub fn Rect.overlaps(self, other: Rect) -> Bool {
   max(@x, other.x) < min(@right(), other.right())
     and max(@y, other.y) < min(@bottom(), other.bottom())
 }
+
+pub fn Rect.is_left_of(self, other: Rect) -> Bool { @right() <= other.x }
+
+// A split `across` puts its parts side by side, and one `down` puts the first above the second.
+pub type Axis = across | down
+
+pub fn Rect.length(self, axis: Axis) -> Length {
+  if axis is :across { @width } else { @height }
+}
+
+pub fn Rect.cut(self, axis: Axis, first: Length) -> (Rect, Rect) {
+  require first <= @length(axis)
+
+  match axis {
+    :across => (Rect(@x, @y, first, @height), Rect(@x + first, @y, @width - first, @height))
+    :down => (Rect(@x, @y, @width, first), Rect(@x, @y + first, @width, @height - first))
+  }
+}

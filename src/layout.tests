@@ -1,0 +1,32 @@
+const screen = Rect(10, 20, 100, 60)
+
+// a was left of b, and c lay under both.
+const windows: List<Window> = [
+  Window { name: "a", frame: Rect(0, 0, 50, 50), min_width: 30, priority: 1 },
+  Window { name: "b", frame: Rect(50, 0, 50, 50), min_height: 40, priority: 1 },
+  Window { name: "c", frame: Rect(0, 50, 100, 50) },
+]
+
+const hidden = Place.minimized(:no_room)
+
+test "a tiling becomes rectangles" {
+  tiling = Tiling.split(:down, 45, :split(:across, 30, :window(0), :window(1)), :window(2))
+  expect Layout(screen, windows, [:no_room; 3], tiling).places
+    == [:shown(Rect(10, 20, 30, 45)), :shown(Rect(40, 20, 70, 45)), :shown(Rect(10, 65, 100, 15))]
+}
+
+fn allows(a: Rect, b: Rect) -> Bool { keeps_rules(screen, windows, [:shown(a), :shown(b), hidden]) }
+
+test "the check refuses a window that's too small, swapped or stacked" {
+  expect allows(Rect(0, 0, 30, 40), Rect(30, 0, 70, 40))
+  expect not allows(Rect(0, 0, 29, 40), Rect(29, 0, 71, 40))
+  expect not allows(Rect(0, 0, 30, 39), Rect(30, 0, 70, 39))
+  expect not allows(Rect(70, 0, 30, 40), Rect(0, 0, 70, 40))
+  expect not allows(Rect(0, 0, 100, 20), Rect(0, 20, 100, 40))
+}
+
+test "the check lets a window give way to a lower priority only if it's too large" {
+  expect not keeps_rules(screen, windows, [hidden, hidden, :shown(screen)])
+  tiny = Rect(0, 0, 29, 39)
+  expect keeps_rules(tiny, windows, [hidden, hidden, :shown(tiny)])
+}
