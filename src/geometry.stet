@@ -39,3 +39,9 @@ pub fn Rect.cut(self, axis: Axis, first: Length) -> (Rect, Rect) {
     :down => (Rect(@x, @y, @width, first), Rect(@x, @y + first, @width, @height - first))
   }
 }
+
+pub fn Rect.start(self, axis: Axis) -> Coordinate {
+  if axis is :across { @x } else { @y }
+}
+
+pub fn Rect.end(self, axis: Axis) -> Int { @start(axis) + @length(axis) }

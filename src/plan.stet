@@ -1,10 +1,16 @@
 // Works out what happens on each screen of a desktop.
 import ./desktop { Desktop, Screen, Window }
+import ./disturbance { Disturbance }
 import ./geometry { Rect }
+import ./layout { Place }
 import ./legacy { Legacy, WindowRecord }
 
 // `grid` has an entry for each of `windows`, which are in the order of the input.
 pub data ScreenPlan { screen: Screen, windows: List<Window>, grid: List<Rect> }
+
+pub fn ScreenPlan.grid_disturbance(self) -> Disturbance {
+  disturbance.measure(@screen.usable, @windows, @grid.map(cell => Place.shown(cell)))
+}
 
 fn record_for(window: Window, screens: [Screen]) -> WindowRecord {
   WindowRecord {

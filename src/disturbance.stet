@@ -1,0 +1,100 @@
+// Measures how much a layout disturbs the earlier arrangement.
+//
+// Windows from three monitors can't stay where they were, so the best that a layout can do is to
+// look like their arrangement, scaled to the screen. Each window is measured against that.
+import arrays
+import json { Json }
+import ./desktop { Window }
+import ./geometry { Axis, Rect }
+import ./layout { Place }
+
+// Returns a frame's start and length along one axis, once `low` to `high` is scaled to the area.
+fn scale_span(frame: Rect, low: Int, high: Int, area: Rect, axis: Axis) -> (Int, Int) {
+  [start, end] = arrays.map([frame.start(axis), frame.end(axis)], edge => {
+    area.length(axis).mul_div(edge - low, high - low, :half_even) else panic("a frame is empty")
+  })
+
+  (area.start(axis) + start, end - start)
+}
+
+// Scales and moves the windows' frames together, so that the box around them becomes `area`.
+pub fn scaled_frames(windows: [Window], area: Rect) -> List<Rect> {
+  left = windows.map(window => Int(window.frame.x)).min() else return []
+  top = windows.map(window => Int(window.frame.y)).min() else return []
+  right = windows.map(window => window.frame.right()).max() else return []
+  bottom = windows.map(window => window.frame.bottom()).max() else return []
+  windows.map(window => {
+    (x, width) = scale_span(window.frame, left, right, area, :across)
+    (y, height) = scale_span(window.frame, top, bottom, area, :down)
+    Rect(x, y, width, height)
+  })
+}
+
+// How far the center moved along one axis, as a part of the screen.
+fn shift(earlier: Rect, now: Rect, area: Rect, axis: Axis) -> F64 {
+  twice = earlier.start(axis) + earlier.end(axis) - now.start(axis) - now.end(axis)
+  F64(twice.abs()) / F64(2 * area.length(axis))
+}
+
+// Halving a length counts the same as doubling it. A ratio, unlike a difference in pixels, keeps a
+// heap of windows from becoming thin strips. A length that was rounded to nothing counts as 1.
+fn stretch(earlier: Rect, now: Rect, axis: Axis) -> F64 {
+  before = max(earlier.length(axis), 1)
+  after = max(now.length(axis), 1)
+  F64(max(before, after)) / F64(min(before, after)) - 1.0
+}
+
+fn moved(earlier: Rect, now: Rect, area: Rect) -> F64 {
+  shift(earlier, now, area, :across) + shift(earlier, now, area, :down)
+}
+
+fn resized(earlier: Rect, now: Rect) -> F64 {
+  stretch(earlier, now, :across) + stretch(earlier, now, :down)
+}
+
+pub data Disturbance is Json {
+  // These three are averages over the windows that the layout shows.
+  percent: Int,
+  moved_percent: Int,
+  resized_percent: Int,
+  pairs_out_of_order: Int,
+  below_minimum: Int,
+  minimized: Int,
+}
+
+fn average_percent(sum: F64, count: Size) -> Int {
+  if count == 0 { return 0 }
+  (100.0 * sum / F64(count)).round().to_int() else panic("lengths have 32 bits, so ratios fit")
+}
+
+pub fn measure(area: Rect, windows: [Window], places: [Place]) -> Disturbance {
+  require places.size == windows.size
+
+  var shown = List<Window>(), rects = List<Rect>()
+  for index, place in places {
+    :shown(rect) = place else continue
+    shown.push(windows[index])
+    rects.push(rect)
+  }
+
+  var moves = 0.0, resizes = 0.0, pairs_out_of_order = 0, below_minimum = 0
+  for i, earlier in scaled_frames(shown, area) {
+    moves += moved(earlier, rects[i], area)
+    resizes += resized(earlier, rects[i])
+    if not shown[i].fits_in(rects[i]) { below_minimum += 1 }
+    for j, other in shown {
+      if shown[i].frame.is_left_of(other.frame) and not rects[i].is_left_of(rects[j]) {
+        pairs_out_of_order += 1
+      }
+    }
+  }
+
+  Disturbance {
+    percent: average_percent(moves + resizes, shown.size),
+    moved_percent: average_percent(moves, shown.size),
+    resized_percent: average_percent(resizes, shown.size),
+    pairs_out_of_order,
+    below_minimum,
+    minimized: windows.size - shown.size,
+  }
+}
