@@ -1,0 +1,102 @@
+// Chooses where a tree's splits go. Panes keep their earlier proportions, as far as their minimum
+// sizes and their order allow.
+import ./geometry { Axis, Rect }
+import ./layout { Tiling }
+import ./scene { Scene }
+import ./spacing { Line, Spacing, end_line, start_line }
+import ./tree { Tree }
+
+// The length that a part of the tree needs, and the length that it had earlier.
+data Demand { least: Int, earlier: Int }
+
+// A split, at `line`, of what lies between two other lines.
+data Cut { line: Line, start: Line, end: Line, first: Demand, second: Demand }
+
+fn Cut.wish(self, start: Int, end: Int) -> Int {
+  share = (end - start).mul_div(@first.earlier, @first.earlier + @second.earlier, :half_even)
+    else panic("an earlier length is never 0")
+  max(min(start + share, end - @second.least), start + @first.least)
+}
+
+// A tree as seen along one axis. `edges` has each pane's two lines.
+type Outline { axis: Axis, spacing: Spacing, cuts: List<Cut>, edges: List<(Line, Line)> }
+
+fn Outline.new(scene: Scene, tree: Tree, axis: Axis) -> Outline {
+  var outline = Outline {
+    axis,
+    spacing: if axis is :across { Spacing.with_fences(scene) } else { Spacing() },
+    cuts: [],
+    edges: List.filled(scene.panes.size, (start_line, end_line)),
+  }
+
+  _ = outline.add(scene, tree, start_line, end_line)
+  outline
+}
+
+fn Outline.add(edit self, scene: Scene, tree: Tree, start: Line, end: Line) -> Demand {
+  match tree {
+    :leaf(index) => {
+      pane = scene.panes[index]
+      @edges[index] = (start, end)
+      @spacing.keep_apart(start, end, pane.minimum(@axis))
+      if @axis is :across { @spacing.keep_in_order(scene, index, start, end) }
+      Demand { least: pane.minimum(@axis), earlier: max(pane.earlier.length(@axis), 1) }
+    }
+    :split(axis, first_tree, second_tree) if axis == @axis => {
+      line = @spacing.add_line()
+      first = @add(scene, first_tree, start, line)
+      second = @add(scene, second_tree, line, end)
+      @cuts.push(Cut { line, start, end, first, second })
+      Demand { least: first.least + second.least, earlier: first.earlier + second.earlier }
+    }
+    :split(_, first_tree, second_tree) => {
+      first = @add(scene, first_tree, start, end)
+      second = @add(scene, second_tree, start, end)
+      Demand { least: max(first.least, second.least), earlier: max(first.earlier, second.earlier) }
+    }
+  }
+}
+
+// Returns each pane's start and length.
+fn Outline.spans(self, area: Rect) -> List<(Int, Int)>? {
+  length = area.length(@axis)
+  positions = try @spacing.solve(length, wishes => {
+    // A cut was added after the cuts inside it, so this goes from the outside in.
+    for cut in reverse @cuts {
+      wishes[cut.line] = cut.wish(wishes[cut.start], wishes[cut.end])
+    }
+  })
+
+  @edges.map(((start, end)) => {
+    (area.start(@axis) + positions[start], positions[end] - positions[start])
+  })
+}
+
+// Returns each pane's rectangle, or none if no positions keep the minimum sizes and the order.
+pub fn place(scene: Scene, tree: Tree) -> List<Rect>? {
+  rows = try Outline(scene, tree, :down).spans(scene.area)
+  columns = try Outline(scene, tree, :across).spans(scene.area)
+  List.filled_by(
+    rows.size,
+    pane => Rect(columns[pane].0, rows[pane].0, columns[pane].1, rows[pane].1),
+  )
+}
+
+// Also returns the width and the height that the tiling takes.
+fn tiling_from(scene: Scene, tree: Tree, rects: [Rect]) -> (Tiling, Int, Int) {
+  match tree {
+    :leaf(pane) => (:window(scene.panes[pane].window), rects[pane].width, rects[pane].height)
+    :split(axis, first_tree, second_tree) => {
+      (first, width, height) = tiling_from(scene, first_tree, rects)
+      (second, more_width, more_height) = tiling_from(scene, second_tree, rects)
+      match axis {
+        :across => (:split(axis, width, first, second), width + more_width, height)
+        :down => (:split(axis, height, first, second), width, height + more_height)
+      }
+    }
+  }
+}
+
+pub fn tiling(scene: Scene, tree: Tree) -> Tiling? {
+  tiling_from(scene, tree, try place(scene, tree)).0
+}

@@ -1,0 +1,50 @@
+import ./samples { scene_of, window }
+
+const screen = Rect(0, 0, 100, 100)
+
+fn row(first: Size, second: Size) -> Tree { :split(:across, :leaf(first), :leaf(second)) }
+
+fn pair(left_minimum: Int, right_minimum: Int) -> Scene {
+  scene_of(screen, [
+    window(Rect(0, 0, 300, 9), left_minimum),
+    window(Rect(900, 0, 100, 9), right_minimum),
+  ])
+}
+
+test "panes keep their proportions, and the space between them closes" {
+  expect place(pair(1, 1), row(0, 1)) == [Rect(0, 0, 75, 100), Rect(75, 0, 25, 100)]
+}
+
+test "a split moves to make room for a minimum, down to the last pixel" {
+  expect place(pair(60, 40), row(0, 1)) == [Rect(0, 0, 60, 100), Rect(60, 0, 40, 100)]
+  expect place(pair(61, 40), row(0, 1)) is none
+}
+
+test "a tree that swaps or stacks an ordered pair has no placement" {
+  expect place(pair(1, 1), row(1, 0)) is none
+  expect place(pair(1, 1), :split(:down, :leaf(0), :leaf(1))) is none
+}
+
+// Two rows, like bricks. The lower left pane was left of the upper right one.
+fn bricks(lower_left_minimum: Int, upper_right_minimum: Int) -> Scene {
+  scene_of(screen, [
+    window(Rect(0, 50, 30, 50), lower_left_minimum),
+    window(Rect(0, 0, 70, 50)),
+    window(Rect(70, 0, 30, 50), upper_right_minimum),
+    window(Rect(30, 50, 70, 50)),
+  ])
+}
+
+test "a split in one row pushes a split in another, to keep the order" {
+  rows = Tree.split(:down, row(1, 2), row(0, 3))
+  expect place(bricks(80, 1), rows)
+    == [Rect(0, 50, 80, 50), Rect(0, 0, 80, 50), Rect(80, 0, 20, 50), Rect(80, 50, 20, 50)]
+  expect place(bricks(1, 80), rows)
+    == [Rect(0, 50, 20, 50), Rect(0, 0, 20, 50), Rect(20, 0, 80, 50), Rect(20, 50, 80, 50)]
+  expect place(bricks(50, 51), rows) is none
+}
+
+test "a tiling has the splits' positions, and the windows' own indexes" {
+  scene = scene_of(screen, [window(Rect(30, 0, 10, 9)), window(Rect(0, 0, 30, 9))])
+  expect tiling(scene, row(0, 1)) == :split(:across, 75, :window(1), :window(0))
+}

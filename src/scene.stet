@@ -1,0 +1,38 @@
+// The windows that are to share a screen, in the form that the search works on.
+import ./desktop { Pixels, Window }
+import ./disturbance
+import ./geometry { Axis, Rect }
+
+pub data Pane {
+  window: Size,  // Its index among all of the screen's windows.
+  min_width: Pixels,
+  min_height: Pixels,
+  earlier: Rect,     // Its frame, scaled to the screen.
+  left_count: Size,  // The panes that were left of it are the scene's first `left_count`.
+}
+
+pub fn Pane.minimum(self, axis: Axis) -> Pixels {
+  if axis is :across { @min_width } else { @min_height }
+}
+
+// Panes are in the order of their frames' right edges, which is why one count can say which are
+// left of each.
+pub type Scene { pub readonly area: Rect, pub readonly panes: List<Pane> }
+
+// `chosen` has indexes into `windows`.
+pub fn Scene.new(area: Rect, windows: [Window], chosen: [Size]) -> Scene {
+  require not chosen.is_empty()
+
+  order = chosen.sorted_by(index => (windows[index].frame.right(), index))
+  members = order.map(index => windows[index])
+  scaled = disturbance.scaled_frames(members, area)
+  panes = List.filled_by(members.size, at => Pane {
+    window: order[at],
+    min_width: members[at].min_width,
+    min_height: members[at].min_height,
+    earlier: scaled[at],
+    left_count: members.partition_point(other => other.frame.is_left_of(members[at].frame)),
+  })
+
+  Scene { area, panes }
+}

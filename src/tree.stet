@@ -1,0 +1,5 @@
+// Nested splits whose positions haven't been chosen yet.
+import ./geometry { Axis }
+
+// A leaf is an index into a scene's panes.
+pub type Tree = leaf(Size) | split(Axis, Tree, Tree)
