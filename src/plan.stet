@@ -2,14 +2,19 @@
 import ./desktop { Desktop, Screen, Window }
 import ./disturbance { Disturbance }
 import ./geometry { Rect }
-import ./layout { Place }
+import ./layout { Layout, Place }
 import ./legacy { Legacy, WindowRecord }
+import ./search
 
-// `grid` has an entry for each of `windows`, which are in the order of the input.
-pub data ScreenPlan { screen: Screen, windows: List<Window>, grid: List<Rect> }
+// `grid` has a cell for each of the layout's windows, which are in the order of the input.
+pub data ScreenPlan { name: Text, splits: Layout, grid: List<Rect> }
+
+pub fn ScreenPlan.splits_disturbance(self) -> Disturbance {
+  disturbance.measure(@splits.area, @splits.windows, @splits.places)
+}
 
 pub fn ScreenPlan.grid_disturbance(self) -> Disturbance {
-  disturbance.measure(@screen.usable, @windows, @grid.map(cell => Place.shown(cell)))
+  disturbance.measure(@splits.area, @splits.windows, @grid.map(cell => Place.shown(cell)))
 }
 
 fn record_for(window: Window, screens: [Screen]) -> WindowRecord {
@@ -34,7 +39,11 @@ pub fn for_desktop(desktop: Desktop) -> List<ScreenPlan> {
       grid.push(assignment.cell)
     }
 
-    plans.push(ScreenPlan { screen, windows, grid })
+    plans.push(ScreenPlan {
+      name: screen.name,
+      splits: search.arrange(screen.usable, windows),
+      grid,
+    })
   }
 
   plans

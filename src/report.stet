@@ -22,15 +22,26 @@ fn comparison(layouts: [Disturbance]) -> List<List<Text>> {
 }
 
 fn screen_text(plan: ScreenPlan) -> Text {
-  heading = "Screen {printable(plan.screen.name)}, {rect_text(plan.screen.usable)}"
-  if plan.windows.is_empty() { return "{heading}: no windows\n" }
+  heading = "Screen {printable(plan.name)}, {rect_text(plan.splits.area)}"
+  if plan.splits.windows.is_empty() { return "{heading}: no windows\n" }
 
-  var rows: List<List<Text>> = [["window", "old grid"]]
-  for index, window in plan.windows { rows.push([window.name, rect_text(plan.grid[index])]) }
+  var rows: List<List<Text>> = [["window", "splits", "old grid"]], notices = ""
+  for index, window in plan.splits.windows {
+    place = match plan.splits.places[index] {
+      :shown(rect) => rect_text(rect)
+      :minimized(reason) => {
+        notices.add("Minimized {printable(window.name)}: {reason.explanation}.\n")
+        "minimized"
+      }
+    }
+
+    rows.push([window.name, place, rect_text(plan.grid[index])])
+  }
 
   rows.push([])
-  rows.append(comparison([plan.grid_disturbance()]))
-  "{heading}\n\n{unicode.format_table(rows, [])}"
+  rows.append(comparison([plan.splits_disturbance(), plan.grid_disturbance()]))
+  if not notices.is_empty() { notices.insert(0, "\n") }
+  "{heading}\n\n{unicode.format_table(rows, [])}{notices}"
 }
 
 pub fn as_text(plans: [ScreenPlan]) -> Text { plans.map(screen_text).join("\n") }

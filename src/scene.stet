@@ -36,3 +36,26 @@ pub fn Scene.new(area: Rect, windows: [Window], chosen: [Size]) -> Scene {
 
   Scene { area, panes }
 }
+
+// A chain is a series of panes, each of which was left of the next. Returns for each pane the
+// greatest total of a chain that ends with it.
+pub fn Scene.chain_lengths(self, length: fn(Pane) -> Int) -> List<Int> {
+  var lengths = List<Int>(), longest_before: List<Int> = [0]
+  for index, pane in @panes {
+    lengths.push(longest_before[pane.left_count] + length(pane))
+    longest_before.push(max(longest_before[index], lengths[index]))
+  }
+
+  lengths
+}
+
+// If this is true, no layout can hold the panes. If it's false, there may still be none.
+pub fn Scene.is_plainly_overfull(self) -> Bool {
+  var pixels_left = @area.width * @area.height
+  for pane in @panes {
+    pixels_left -= pane.min_width * pane.min_height
+    if pixels_left < 0 { return true }
+  }
+
+  @chain_lengths(pane => pane.min_width).any(width => width > @area.width)
+}

@@ -1,0 +1,71 @@
+// Decides which of a screen's windows stay visible, and finds nested splits for them.
+import ./desktop { Window }
+import ./geometry { Rect }
+import ./layout { Layout, Reason }
+import ./placement
+import ./scene { Scene }
+import ./sketch
+import ./tree { Outcome, Tree }
+
+fn find_fit(scene: Scene) -> Outcome {
+  if scene.is_plainly_overfull() { return :impossible }
+  for guess in [sketch.traced(scene), sketch.packed(scene)] {
+    if placement.place(scene, guess) is not none { return :found(guess) }
+  }
+
+  :gave_up
+}
+
+// The windows to show, with a tree that fits them.
+data Choice { scene: Scene, tree: Tree }
+
+// Returns the windows that could be shown alone, from the highest priority down.
+fn candidates(area: Rect, windows: [Window]) -> List<Size> {
+  var indexes = List<Size>()
+  for index, window in windows {
+    if window.fits_in(area) { indexes.push(index) }
+  }
+
+  indexes.sort_with((a, b) => windows[a].priority > windows[b].priority)
+  indexes
+}
+
+// Keeps every candidate if it can. Otherwise it keeps them one at a time, and once one has found
+// no room, only tries the others of the same priority. It sets the reason of each that it tries.
+fn choose(area: Rect, windows: [Window], edit reasons: [Reason]) -> Choice? {
+  ranked = candidates(area, windows)
+  if ranked.is_empty() { return none }
+  everything = Scene(area, windows, ranked)
+  if find_fit(everything) is :found(tree) { return Choice { scene: everything, tree } }
+
+  var kept = List<Size>(), choice: Choice? = none, cutoff: Int? = none
+  for index in ranked {
+    if cutoff is some(priority) and windows[index].priority < priority { break }
+    scene = Scene(area, windows, copy kept + [index])
+    match find_fit(scene) {
+      :found(tree) => {
+        kept.push(index)
+        choice = Choice { scene, tree }
+        continue
+      }
+      :impossible => reasons[index] = :no_room
+      :gave_up => reasons[index] = :not_found
+    }
+
+    cutoff = windows[index].priority
+  }
+
+  choice
+}
+
+pub fn arrange(area: Rect, windows: [Window]) -> Layout {
+  claim result.area == area and result.windows == windows
+
+  var reasons =
+    windows.map(window => if window.fits_in(area) { Reason.outranked } else { :too_large })
+  tiling = choose(area, windows, edit reasons).map(choice => {
+    placement.tiling(choice.scene, choice.tree) else panic("a tree that was found has to fit")
+  })
+
+  Layout(area, windows, reasons, tiling)
+}

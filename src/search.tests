@@ -1,0 +1,57 @@
+import random
+import ./layout { Place }
+import ./samples { random_tiles, window }
+
+const screen = Rect(0, 0, 100, 100)
+
+// The frame of the nth window in a row.
+fn slot(n: Int) -> Rect { Rect(100 * n, 0, 100, 100) }
+
+fn places(windows: [Window]) -> List<Place> { arrange(screen, windows).places }
+
+test "an empty screen has an empty layout" { expect places([]).is_empty() }
+
+test "the lowest priority is minimized, wherever it stood" {
+  expect places([window(slot(0), 40, 1, 2), window(slot(1), 40, 1, 1), window(slot(2), 40, 1, 3)])
+    == [:shown(Rect(0, 0, 50, 100)), :minimized(:no_room), :shown(Rect(50, 0, 50, 100))]
+}
+
+test "a small window doesn't stay in place of one with a higher priority" {
+  expect places([window(slot(0), 60, 1, 3), window(slot(1), 60, 1, 2), window(slot(2), 1, 1, 1)])
+    == [:shown(screen), :minimized(:no_room), :minimized(:outranked)]
+}
+
+test "in a tie, earlier windows stay, and later ones still get what room is left" {
+  expect places([window(slot(0), 60), window(slot(1), 60), window(slot(2), 1)])
+    == [:shown(Rect(0, 0, 60, 100)), :minimized(:no_room), :shown(Rect(60, 0, 40, 100))]
+}
+
+test "a window that's too large for the screen takes no others with it" {
+  giant = each(window(slot(0), 101, 1, 9), window(slot(0), 1, 101, 9))
+  expect places([giant, window(slot(1))]) == [:minimized(:too_large), :shown(screen)]
+  expect places([giant]) == [:minimized(:too_large)]
+}
+
+test "the extreme priorities are ranked like any others" {
+  expect places([window(slot(0), 60, 1, Int.min_value()), window(slot(1), 60, 1, Int.max_value())])
+    == [:minimized(:no_room), :shown(screen)]
+}
+
+test "a heap of windows is packed when one row won't hold it" {
+  expect places(List.filled(20, window(screen, 20, 25))).all(place => place is :shown(_))
+}
+
+type TileCount = Int where 1 <= it <= 40
+
+test "a screen that's already tiled is left as it is" (
+  count: TileCount,
+  seed: u64,
+  is_tight: Bool,
+) {
+  area = Rect(-1920, 30, 1920, 1050)
+  var rng = random.new(seed)
+  tiles = random_tiles(area, count, edit rng)
+  windows =
+    tiles.map(tile => if is_tight { window(tile, tile.width, tile.height) } else { window(tile) })
+  expect arrange(area, windows).places == tiles.map(tile => Place.shown(tile))
+}

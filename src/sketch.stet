@@ -1,0 +1,82 @@
+// Quick guesses at a tree for a scene. Either may turn out not to fit.
+import ./geometry { Axis }
+import ./scene { Scene }
+import ./tree { Tree }
+
+// A way to divide panes, after the first `count` in `order`. `overlap` is how far the two parts
+// reached into each other, as a part of the screen.
+data Division { axis: Axis, order: List<Size>, count: Size, overlap: F64 }
+
+// Of two divisions that are equally clean, the more even one makes a shallower tree.
+fn rank(overlap: F64, count: Size, total: Size) -> (F64, Int) {
+  (overlap, (2 * count - total).abs())
+}
+
+fn cleanest_division(scene: Scene, panes: [Size], axis: Axis) -> Division {
+  order = panes.sorted_by(pane => {
+    scene.panes[pane].earlier.start(axis) + scene.panes[pane].earlier.end(axis)
+  })
+
+  var starts = order.map(pane => Int(scene.panes[pane].earlier.start(axis)))
+  var ends = order.map(pane => scene.panes[pane].earlier.end(axis))
+  for at in reverse 1..order.size { starts[at - 1] = min(starts[at - 1], starts[at]) }
+  for at in 1..order.size { ends[at] = max(ends[at], ends[at - 1]) }
+
+  overlaps = List.filled_by(order.size - 1, at => {
+    (F64(max(ends[at] - starts[at + 1], 0)) / F64(scene.area.length(axis)), at + 1)
+  })
+
+  (overlap, count) = overlaps.min_by(((part, size)) => rank(part, size, order.size))
+    else panic("there are at least two panes")
+  Division { axis, order, count, overlap }
+}
+
+fn trace_panes(scene: Scene, panes: [Size]) -> Tree {
+  if panes is [pane] { return :leaf(pane) }
+  across = cleanest_division(scene, panes, :across)
+  down = cleanest_division(scene, panes, :down)
+  best = if down.overlap < across.overlap { down } else { across }
+  :split(
+    best.axis,
+    trace_panes(scene, best.order[..best.count]),
+    trace_panes(scene, best.order[best.count..]),
+  )
+}
+
+// Splits wherever the earlier arrangement had a seam, or came closest to one. If it was already
+// made of nested splits, this finds them.
+pub fn traced(scene: Scene) -> Tree {
+  trace_panes(scene, List.filled_by(scene.panes.size, pane => Size(pane)))
+}
+
+fn joined(axis: Axis, parts: [Tree]) -> Tree {
+  if parts is [only] { return only }
+  half = parts.size / 2
+  :split(axis, joined(axis, parts[..half]), joined(axis, parts[half..]))
+}
+
+// Packs the panes into columns, from left to right, with the widest first where the order allows.
+// It always keeps the order and fits the screen's height, but may be too wide.
+pub fn packed(scene: Scene) -> Tree {
+  depths = scene.chain_lengths(_ => 1)
+  order = List
+    .filled_by(scene.panes.size, pane => Size(pane))
+    .sorted_by(pane => (depths[pane], -scene.panes[pane].min_width))
+
+  var columns = List<List<Tree>>(), heights = List<Int>(), column_of = List.filled(order.size, -1)
+  for index in order {
+    pane = scene.panes[index]
+    var column = (column_of[..pane.left_count].max() else -1) + 1
+    while column < columns.size and heights[column] + pane.min_height > scene.area.height {
+      column += 1
+    }
+
+    columns.grow_to(column + 1, [])
+    heights.grow_to(column + 1, 0)
+    columns[column].push(:leaf(index))
+    heights[column] += pane.min_height
+    column_of[index] = column
+  }
+
+  joined(:across, columns.map(column => joined(:down, column)))
+}
