@@ -1,5 +1,7 @@
 // Decides which of a screen's windows stay visible, and finds nested splits for them.
 import ./desktop { Window }
+import ./effort { Effort }
+import ./exhaustive
 import ./geometry { Rect }
 import ./layout { Layout, Reason }
 import ./placement
@@ -7,13 +9,16 @@ import ./scene { Scene }
 import ./sketch
 import ./tree { Outcome, Tree }
 
-fn find_fit(scene: Scene) -> Outcome {
+// What one screen may spend on finding fits, which comes to a few seconds.
+const fitting_steps = 200_000_000
+
+fn find_fit(scene: Scene, edit effort: Effort) -> Outcome {
   if scene.is_plainly_overfull() { return :impossible }
   for guess in [sketch.traced(scene), sketch.packed(scene)] {
     if placement.place(scene, guess) is not none { return :found(guess) }
   }
 
-  :gave_up
+  effort.lend_half(loan => exhaustive.find_fit(scene, edit loan))
 }
 
 // The windows to show, with a tree that fits them.
@@ -35,14 +40,15 @@ fn candidates(area: Rect, windows: [Window]) -> List<Size> {
 fn choose(area: Rect, windows: [Window], edit reasons: [Reason]) -> Choice? {
   ranked = candidates(area, windows)
   if ranked.is_empty() { return none }
+  var effort = Effort(fitting_steps)
   everything = Scene(area, windows, ranked)
-  if find_fit(everything) is :found(tree) { return Choice { scene: everything, tree } }
+  if find_fit(everything, edit effort) is :found(tree) { return Choice { scene: everything, tree } }
 
   var kept = List<Size>(), choice: Choice? = none, cutoff: Int? = none
   for index in ranked {
     if cutoff is some(priority) and windows[index].priority < priority { break }
     scene = Scene(area, windows, copy kept + [index])
-    match find_fit(scene) {
+    match find_fit(scene, edit effort) {
       :found(tree) => {
         kept.push(index)
         choice = Choice { scene, tree }

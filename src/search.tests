@@ -1,5 +1,6 @@
 import random
 import ./layout { Place }
+import ./model
 import ./samples { random_tiles, window }
 
 const screen = Rect(0, 0, 100, 100)
@@ -54,4 +55,32 @@ test "a screen that's already tiled is left as it is" (
   windows =
     tiles.map(tile => if is_tight { window(tile, tile.width, tile.height) } else { window(tile) })
   expect arrange(area, windows).places == tiles.map(tile => Place.shown(tile))
+}
+
+test "windows that only fit as staggered rows are all kept" {
+  // The first was left of the last, and the wide ones were both at the bottom.
+  windows = [
+    window(Rect(0, 0, 30, 10), 30, 50),
+    window(Rect(0, 50, 70, 50), 70, 50),
+    window(Rect(30, 50, 70, 50), 70, 50),
+    window(Rect(70, 0, 30, 10), 30, 50),
+  ]
+  expect places(windows).all(place => place is :shown(_))
+}
+
+fn check_against_model(edit rng: random.Rng) {
+  area = Rect(0, 0, rng.between(4, 6), rng.between(2, 4))
+  windows = List.filled_by(rng.between(2, 6), _ => {
+    frame = Rect(rng.below(6), rng.below(6), rng.between(1, 6), rng.between(1, 6))
+    window(frame, rng.between(1, 1 + rng.below(5)), rng.between(1, 1 + rng.below(3)), rng.below(3))
+  })
+
+  found = arrange(area, windows).places
+  expect found.map(place => place is :shown(_)) == model.visible(area, windows)
+  expect not found.has(:minimized(:not_found))
+}
+
+test "it minimizes just the windows that a search of every pixel does" (seed: u64) {
+  var rng = random.new(seed)
+  for _ in 0..3 { check_against_model(edit rng) }
 }

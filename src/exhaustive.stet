@@ -1,0 +1,137 @@
+// Searches all nested splits of a small scene, to find one that fits or to show that none does.
+//
+// It starts with all of the panes in one group, and splits groups until each is a single pane. It
+// turns back as soon as the bounds or the order rule out what it has so far.
+import ./bounds { Bounds, Group, Shapes, first_pane, has_pane, next_part, pane_count }
+import ./effort { Effort }
+import ./geometry { Axis }
+import ./scene { Scene }
+import ./spacing { Line, Spacing, end_line, start_line }
+import ./tree { Outcome, Tree }
+
+// The bounds take three times as long for each pane, and a tenth of a second at this many.
+pub const max_panes = 14
+
+// A group that's still to be split. The first part of a split is barred from splitting the same way
+// again, since (a b) c has the same layouts as a (b c).
+data Open { group: Group, barred: Axis? }
+
+type Draft = open(Open) | split(Axis, Draft, Draft)
+
+// The largest group is the likeliest to fail, so it's split first.
+fn Draft.largest_open(self) -> Open {
+  match self {
+    :open(open) => open
+    :split(_, first, second) => {
+      a = first.largest_open()
+      b = second.largest_open()
+      if pane_count(b.group) > pane_count(a.group) { b } else { a }
+    }
+  }
+}
+
+fn Draft.with_split(self, axis: Axis, first: Group, second: Group) -> Draft {
+  match self {
+    :open(open) if open.group == first + second => :split(
+      axis,
+      :open(Open { group: first, barred: axis }),
+      :open(Open { group: second, barred: none }),
+    )
+    :open(open) => :open(open)
+    :split(outer, a, b) => {
+      :split(outer, a.with_split(axis, first, second), b.with_split(axis, first, second))
+    }
+  }
+}
+
+fn Draft.shapes(self, bounds: Bounds) -> Shapes {
+  match self {
+    :open(open) => copy bounds.shapes_of(open.group)
+    :split(axis, first, second) => {
+      var shapes = Shapes()
+      bounds.add_split(edit shapes, axis, first.shapes(bounds), second.shapes(bounds))
+      shapes
+    }
+  }
+}
+
+// Adds what's known so far about the panes' left and right edges.
+fn Draft.add_gaps(self, scene: Scene, edit spacing: Spacing, start: Line, end: Line) {
+  match self {
+    :open(open) => for index, pane in scene.panes {
+      if not has_pane(open.group, index) { continue }
+      is_alone = pane_count(open.group) == 1
+      (left, right) = if is_alone { (start, end) } else { (spacing.add_line(), spacing.add_line()) }
+      spacing.keep_apart(start, left, 0)
+      spacing.keep_apart(left, right, pane.min_width)
+      spacing.keep_apart(right, end, 0)
+      spacing.keep_in_order(scene, index, left, right)
+    }
+    :split(:across, first, second) => {
+      line = spacing.add_line()
+      first.add_gaps(scene, edit spacing, start, line)
+      second.add_gaps(scene, edit spacing, line, end)
+    }
+    :split(:down, first, second) => {
+      first.add_gaps(scene, edit spacing, start, end)
+      second.add_gaps(scene, edit spacing, start, end)
+    }
+  }
+}
+
+// Once every group is a single pane, this says exactly whether the draft fits.
+fn Draft.could_fit(self, scene: Scene, bounds: Bounds) -> Bool {
+  if @shapes(bounds).is_empty() { return false }
+  var spacing = Spacing.with_fences(scene)
+  @add_gaps(scene, edit spacing, start_line, end_line)
+  spacing.latest(scene.area.width) is not none
+}
+
+fn Draft.finished(self) -> Tree {
+  match self {
+    :open(open) => :leaf(first_pane(open.group))
+    :split(axis, first, second) => :split(axis, first.finished(), second.finished())
+  }
+}
+
+fn is_worth_trying(bounds: Bounds, open: Open, axis: Axis, first: Group) -> Bool {
+  second = open.group - first
+
+  // Which row of a stack is on top makes no difference to whether it fits.
+  is_repeat = open.barred == axis or (axis is :down and first < second)
+  not is_repeat
+    and bounds.allows(axis, first, second)
+    and not bounds.shapes_of(first).is_empty()
+    and not bounds.shapes_of(second).is_empty()
+}
+
+fn Draft.complete(self, scene: Scene, bounds: Bounds, edit effort: Effort) -> Outcome {
+  if not effort.spend(10 * scene.panes.size) { return :gave_up }
+  if not @could_fit(scene, bounds) { return :impossible }
+  open = @largest_open()
+  if pane_count(open.group) == 1 { return :found(@finished()) }
+  if not effort.spend(1 << pane_count(open.group)) { return :gave_up }
+
+  // Columns come first, because only a stack can break the order in ways that the bounds miss.
+  for axis in [Axis.across, :down] {
+    var first = next_part(open.group, open.group)
+    while first > 0 {
+      if is_worth_trying(bounds, open, axis, first) {
+        outcome = @with_split(axis, first, open.group - first).complete(scene, bounds, edit effort)
+        if outcome is not :impossible { return outcome }
+      }
+
+      first = next_part(first, open.group)
+    }
+  }
+
+  :impossible
+}
+
+// Each pane has to fit the screen alone.
+pub fn find_fit(scene: Scene, edit effort: Effort) -> Outcome {
+  count = scene.panes.size
+  if count > max_panes or not effort.spend(3.pow(count)) { return :gave_up }
+  Draft.open(Open { group: (1 << count) - 1, barred: none })
+    .complete(scene, Bounds(scene), edit effort)
+}
