@@ -52,6 +52,11 @@ fn resized(earlier: Rect, now: Rect) -> F64 {
   stretch(earlier, now, :across) + stretch(earlier, now, :down)
 }
 
+// One window's disturbance, where 1.0 is 100%.
+pub fn of_window(earlier: Rect, now: Rect, area: Rect) -> F64 {
+  moved(earlier, now, area) + resized(earlier, now)
+}
+
 pub data Disturbance is Json {
   // These three are averages over the windows that the layout shows.
   percent: Int,

@@ -1,4 +1,5 @@
 // Decides which of a screen's windows stay visible, and finds nested splits for them.
+import ./anneal
 import ./desktop { Window }
 import ./effort { Effort }
 import ./exhaustive
@@ -70,7 +71,8 @@ pub fn arrange(area: Rect, windows: [Window]) -> Layout {
   var reasons =
     windows.map(window => if window.fits_in(area) { Reason.outranked } else { :too_large })
   tiling = choose(area, windows, edit reasons).map(choice => {
-    placement.tiling(choice.scene, choice.tree) else panic("a tree that was found has to fit")
+    tree = anneal.least_disturbing(choice.scene, choice.tree)
+    placement.tiling(choice.scene, tree) else panic("a tree that was found has to fit")
   })
 
   Layout(area, windows, reasons, tiling)

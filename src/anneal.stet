@@ -1,0 +1,71 @@
+// Improves a tree by simulated annealing: it makes small random changes, and keeps those that help,
+// along with a shrinking share of those that don't.
+import random
+import ./disturbance
+import ./placement
+import ./scene { Scene }
+import ./tree { Tree }
+
+data Scored { tree: Tree, cost: F64 }
+
+// The temperature is the rise in cost that's typically accepted. It falls to a tenth in each run.
+const cooling = 0.1
+
+// Returns the cheapest tree that it meets, and stops early at a cost of 0. `cost_of` returns none
+// for a tree that isn't allowed.
+fn cool(
+  start: Scored,
+  temperature: F64,
+  changes: Int,
+  edit rng: random.Rng,
+  cost_of: fn(Tree) -> F64?,
+) -> Scored {
+  var best = copy start, current = copy start
+  for change in 0..changes {
+    if best.cost == 0.0 { break }
+    var tree = copy current.tree
+
+    // Several changes at once can step over trees that aren't allowed.
+    for _ in 0..rng.between(1, 3) { tree.vary(edit rng) }
+    if tree == current.tree { continue }
+    cost = cost_of(tree) else continue
+    heat = temperature * cooling.pow(F64(change) / F64(changes))
+    if not rng.chance(((current.cost - cost) / heat).exp()) { continue }
+    current = Scored { tree, cost }
+    if cost < best.cost { best = copy current }
+  }
+
+  best
+}
+
+// Small scenes get as many changes as they can use. A change takes longer in a large scene, which
+// gets fewer so that the time stays about the same.
+fn changes_per_run(scene: Scene) -> Int {
+  count = scene.panes.size
+  min(500 * count * count, 40_000_000 / (count * (count + 200)))
+}
+
+fn disturbance_of(scene: Scene, tree: Tree) -> F64? {
+  rects = try placement.place(scene, tree)
+  var sum = 0.0
+  for index, pane in scene.panes {
+    sum += disturbance.of_window(pane.earlier, rects[index], scene.area)
+  }
+
+  sum
+}
+
+// `fitting` has to fit the scene. So does the result, which disturbs it no more.
+pub fn least_disturbing(scene: Scene, fitting: Tree) -> Tree {
+  cost = disturbance_of(scene, fitting) else panic("the first tree has to fit")
+  var best = Scored { tree: fitting, cost }, rng = random.new(0)
+
+  // Hot runs can leave a poor start behind, and cool ones polish a good one.
+  for heat in [2.0, 1.0, 0.5, 0.1] {
+    temperature = heat * best.cost / F64(scene.panes.size)
+    best =
+      cool(best, temperature, changes_per_run(scene), edit rng, tree => disturbance_of(scene, tree))
+  }
+
+  best.tree
+}

@@ -1,0 +1,49 @@
+import ./effort { Effort }
+import ./exhaustive
+import ./geometry { Axis, Rect }
+import ./samples { scene_of, window }
+
+const screen = Rect(0, 0, 1920, 1080)
+
+fn all_trees(panes: [Size]) -> List<Tree> {
+  if panes is [pane] { return [:leaf(pane)] }
+  var trees = List<Tree>()
+  for choice in 1..(1 << panes.size) - 1 {
+    var parts = [List<Size>(), List<Size>()]
+    for index, pane in panes { parts[(choice >> index) % 2].push(pane) }
+    for first in all_trees(parts[0]) {
+      for second in all_trees(parts[1]) {
+        for axis in Axis.all { trees.push(:split(axis, copy first, copy second)) }
+      }
+    }
+  }
+
+  trees
+}
+
+fn random_scene(count: Int, edit rng: random.Rng) -> Scene {
+  scene_of(screen, List.filled_by(count, _ => {
+    frame = Rect(rng.below(3000), rng.below(600), rng.between(400, 1920), rng.between(300, 1080))
+    window(frame, rng.between(100, 1300), rng.between(100, 800))
+  }))
+}
+
+test "it finds the least disturbing of all the trees of four panes" {
+  var rng = random.new(u64(each(0..20))), effort = Effort(1_000_000)
+  scene = random_scene(4, edit rng)
+  costs = all_trees([0, 1, 2, 3]).filter_map(tree => disturbance_of(scene, tree))
+  :found(start) = exhaustive.find_fit(scene, edit effort) else {
+    expect costs.is_empty()
+    return
+  }
+
+  expect disturbance_of(scene, least_disturbing(scene, start)) == costs.min_by(cost => cost)
+}
+
+test "a heap of four full-screen windows becomes quarters, and not strips" {
+  scene = scene_of(screen, List.filled(4, window(screen)))
+  strips =
+    Tree.split(:across, :split(:across, :leaf(0), :leaf(1)), :split(:across, :leaf(2), :leaf(3)))
+  rects = placement.place(scene, least_disturbing(scene, strips)) else panic("it has to fit")
+  expect rects.all(rect => rect.width == 960 and rect.height == 540)
+}
