@@ -2,9 +2,11 @@
 // along with a shrinking share of those that don't.
 import random
 import ./disturbance
+import ./effort { Effort }
+import ./geometry { Axis }
 import ./placement
 import ./scene { Scene }
-import ./tree { Tree }
+import ./tree { Outcome, Tree }
 
 data Scored { tree: Tree, cost: F64 }
 
@@ -38,11 +40,13 @@ fn cool(
   best
 }
 
+// Roughly what it takes to try one change, in the steps that an Effort counts.
+fn steps_per_change(scene: Scene) -> Int { scene.panes.size * (scene.panes.size + 200) / 40 }
+
 // Small scenes get as many changes as they can use. A change takes longer in a large scene, which
 // gets fewer so that the time stays about the same.
 fn changes_per_run(scene: Scene) -> Int {
-  count = scene.panes.size
-  min(500 * count * count, 40_000_000 / (count * (count + 200)))
+  min(500 * scene.panes.size * scene.panes.size, 3_000_000 / steps_per_change(scene))
 }
 
 fn disturbance_of(scene: Scene, tree: Tree) -> F64? {
@@ -68,4 +72,29 @@ pub fn least_disturbing(scene: Scene, fitting: Tree) -> Tree {
   }
 
   best.tree
+}
+
+// How much larger than the screen a tree needs to be, as a part of the screen.
+fn overflow_of(scene: Scene, tree: Tree) -> F64? {
+  var sum = 0.0
+  for axis in Axis.all {
+    needed = try placement.least_length(scene, tree, axis)
+    sum += F64(max(needed - scene.area.length(axis), 0)) / F64(scene.area.length(axis))
+  }
+
+  sum
+}
+
+// Tries to shrink a tree until it fits. `ordered` has to keep the panes' order.
+pub fn squeeze(scene: Scene, ordered: Tree, edit effort: Effort) -> Outcome {
+  cost = overflow_of(scene, ordered) else panic("the first tree has to keep the order")
+  var best = Scored { tree: ordered, cost }, rng = random.new(0)
+  changes = changes_per_run(scene)
+  for temperature in [0.01, 0.03] {
+    if not effort.spend(changes * steps_per_change(scene)) { break }
+    best = cool(best, temperature, changes, edit rng, tree => overflow_of(scene, tree))
+    if best.cost == 0.0 { return :found(best.tree) }
+  }
+
+  :gave_up
 }

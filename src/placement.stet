@@ -82,6 +82,13 @@ pub fn place(scene: Scene, tree: Tree) -> List<Rect>? {
   )
 }
 
+// Returns the least length that the tree needs along an axis, or none if it can't keep the order.
+pub fn least_length(scene: Scene, tree: Tree, axis: Axis) -> Int? {
+  enough = scene.panes.sum(pane => Int(pane.minimum(axis)))
+  latest = try Outline(scene, tree, axis).spacing.latest(enough)
+  enough - latest[start_line]
+}
+
 // Also returns the width and the height that the tiling takes.
 fn tiling_from(scene: Scene, tree: Tree, rects: [Rect]) -> (Tiling, Int, Int) {
   match tree {

@@ -15,11 +15,13 @@ const fitting_steps = 200_000_000
 
 fn find_fit(scene: Scene, edit effort: Effort) -> Outcome {
   if scene.is_plainly_overfull() { return :impossible }
-  for guess in [sketch.traced(scene), sketch.packed(scene)] {
-    if placement.place(scene, guess) is not none { return :found(guess) }
-  }
+  traced = sketch.traced(scene)
+  if placement.place(scene, traced) is not none { return :found(traced) }
+  packed = sketch.packed(scene)
+  if placement.place(scene, packed) is not none { return :found(packed) }
 
-  effort.lend_half(loan => exhaustive.find_fit(scene, edit loan))
+  outcome = effort.lend_half(loan => exhaustive.find_fit(scene, edit loan))
+  if outcome is :gave_up { anneal.squeeze(scene, packed, edit effort) } else { outcome }
 }
 
 // The windows to show, with a tree that fits them.

@@ -84,3 +84,26 @@ test "it minimizes just the windows that a search of every pixel does" (seed: u6
   var rng = random.new(seed)
   for _ in 0..3 { check_against_model(edit rng) }
 }
+
+// Windows that are known to fit: their minimums are most of the tiles of a random tiling. Their
+// frames keep only the tiles' columns, so the search has to find the rows again.
+fn scrambled_tiles(area: Rect, count: Int, percent: Int, seed: u64) -> List<Window> {
+  var rng = random.new(seed)
+  random_tiles(area, count, edit rng).map(tile => {
+    frame = Rect(tile.x, rng.below(500), tile.width, rng.between(200, 900))
+    window(frame, tile.width * percent / 100, tile.height * percent / 100)
+  })
+}
+
+test "ten windows are all kept with not a pixel to spare" {
+  area = Rect(0, 0, 1920, 1080)
+  windows = scrambled_tiles(area, 10, 100, u64(each(0..3)))
+  expect arrange(area, windows).places.all(place => place is :shown(_))
+}
+
+test "twenty windows are all kept with some room to spare" {
+  set_time_limit(120s)
+  area = Rect(0, 0, 1920, 1080)
+  windows = scrambled_tiles(area, 20, 80, u64(each(0..3)))
+  expect arrange(area, windows).places.all(place => place is :shown(_))
+}
