@@ -85,6 +85,25 @@ fn overflow_of(scene: Scene, tree: Tree) -> F64? {
   sum
 }
 
+// Adds a pane to a tree of all the others, wherever it overflows least. Returns none if it breaks
+// the order everywhere, or if there isn't the effort left to look.
+pub fn with_pane(scene: Scene, others: Tree, pane: Size, edit effort: Effort) -> Tree? {
+  if not effort.spend(3 * others.node_count() * steps_per_change(scene)) { return none }
+  var base = copy others, best: Scored? = none
+  base.make_way_for(pane)
+  for node in 0..base.node_count() {
+    for (axis, is_first) in [(Axis.down, false), (Axis.across, false), (Axis.across, true)] {
+      var tree = copy base
+      tree.add_part(node, :leaf(pane), axis, is_first)
+      cost = overflow_of(scene, tree) else continue
+      if cost == 0.0 { return tree }
+      if best is not some(other) or cost < other.cost { best = Scored { tree, cost } }
+    }
+  }
+
+  best?.tree
+}
+
 // Tries to shrink a tree until it fits. `ordered` has to keep the panes' order.
 pub fn squeeze(scene: Scene, ordered: Tree, edit effort: Effort) -> Outcome {
   cost = overflow_of(scene, ordered) else panic("the first tree has to keep the order")

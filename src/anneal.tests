@@ -47,3 +47,14 @@ test "a heap of four full-screen windows becomes quarters, and not strips" {
   rects = placement.place(scene, least_disturbing(scene, strips)) else panic("it has to fit")
   expect rects.all(rect => rect.width == 960 and rect.height == 540)
 }
+
+test "a new pane goes where there's room for it" {
+  scene = scene_of(screen, [
+    window(Rect(0, 0, 10, 10), 960, 1080),
+    window(Rect(10, 0, 10, 10), 960, 540),
+    window(Rect(10, 0, 20, 10), 960, 540),
+  ])
+  var effort = Effort(1000)
+  expect with_pane(scene, :split(:across, :leaf(0), :leaf(1)), 1, edit effort)
+    == :split(:across, :leaf(0), :split(:down, :leaf(2), :leaf(1)))
+}

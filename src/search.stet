@@ -13,15 +13,17 @@ import ./tree { Outcome, Tree }
 // What one screen may spend on finding fits, which comes to a few seconds.
 const fitting_steps = 200_000_000
 
-fn find_fit(scene: Scene, edit effort: Effort) -> Outcome {
+// Tries the cheap ways first. `grown` is a tree that keeps the order, and may nearly fit.
+fn find_fit(scene: Scene, grown: Tree?, edit effort: Effort) -> Outcome {
   if scene.is_plainly_overfull() { return :impossible }
   traced = sketch.traced(scene)
   if placement.place(scene, traced) is not none { return :found(traced) }
   packed = sketch.packed(scene)
   if placement.place(scene, packed) is not none { return :found(packed) }
+  if grown is some(tree) and placement.place(scene, tree) is not none { return :found(tree) }
 
   outcome = effort.lend_half(loan => exhaustive.find_fit(scene, edit loan))
-  if outcome is :gave_up { anneal.squeeze(scene, packed, edit effort) } else { outcome }
+  if outcome is :gave_up { anneal.squeeze(scene, grown else packed, edit effort) } else { outcome }
 }
 
 // The windows to show, with a tree that fits them.
@@ -45,13 +47,22 @@ fn choose(area: Rect, windows: [Window], edit reasons: [Reason]) -> Choice? {
   if ranked.is_empty() { return none }
   var effort = Effort(fitting_steps)
   everything = Scene(area, windows, ranked)
-  if find_fit(everything, edit effort) is :found(tree) { return Choice { scene: everything, tree } }
+  if find_fit(everything, none, edit effort) is :found(tree) {
+    return Choice { scene: everything, tree }
+  }
 
   var kept = List<Size>(), choice: Choice? = none, cutoff: Int? = none
   for index in ranked {
     if cutoff is some(priority) and windows[index].priority < priority { break }
     scene = Scene(area, windows, copy kept + [index])
-    match find_fit(scene, edit effort) {
+    pane = scene.panes.find_where(each => each.window == index) else panic("it was just added")
+    grown = if choice is some(last) {
+      anneal.with_pane(scene, last.tree, pane, edit effort)
+    } else {
+      none
+    }
+
+    match find_fit(scene, grown, edit effort) {
       :found(tree) => {
         kept.push(index)
         choice = Choice { scene, tree }

@@ -8,7 +8,7 @@ pub type Tree = leaf(Size) | split(Axis, Tree, Tree)
 // What came of looking for a tree that fits a scene.
 pub type Outcome = found(Tree) | impossible | gave_up
 
-fn Tree.node_count(self) -> Int {
+pub fn Tree.node_count(self) -> Int {
   if self is :split(_, first, second) { 1 + first.node_count() + second.node_count() } else { 1 }
 }
 
@@ -45,14 +45,31 @@ fn Tree.remove_part(edit self, is_first: Bool) -> Tree? {
   if is_first { first } else { second }
 }
 
+// Splits a node's room between that node and `part`.
+pub fn Tree.add_part(edit self, number: Int, part: Tree, axis: Axis, is_first: Bool) {
+  @change_node(number, node => {
+    node = :split(axis, copy node, copy part)
+    if is_first { node.swap_parts() }
+  })
+}
+
+// Moves up the leaves from `pane` on, as when a pane is inserted there in the scene.
+pub fn Tree.make_way_for(edit self, pane: Size) {
+  match edit self {
+    :leaf(other) => if other >= pane { other += 1 }
+    :split(_, first, second) => {
+      first.make_way_for(pane)
+      second.make_way_for(pane)
+    }
+  }
+}
+
 fn Tree.move_part(edit self, edit rng: random.Rng) {
   var removed: Tree? = none
   @change_node(rng.below(@node_count()), node => removed = node.remove_part(rng.chance(0.5)))
   part = removed else return
-  @change_node(rng.below(@node_count()), node => {
-    node = :split(if rng.chance(0.5) { :across } else { :down }, copy node, copy part)
-    if rng.chance(0.5) { node.swap_parts() }
-  })
+  axis = if rng.chance(0.5) { Axis.across } else { :down }
+  @add_part(rng.below(@node_count()), part, axis, is_first: rng.chance(0.5))
 }
 
 // Makes a small random change, which may happen to be none. Any tree can be reached from any other.
