@@ -18,15 +18,11 @@ data Open { group: Group, barred: Axis? }
 
 type Draft = open(Open) | split(Axis, Draft, Draft)
 
-// The largest group is the likeliest to fail, so it's split first.
-fn Draft.largest_open(self) -> Open {
+// Returns the groups that have more than one pane.
+fn Draft.open_groups(self) -> List<Open> {
   match self {
-    :open(open) => open
-    :split(_, first, second) => {
-      a = first.largest_open()
-      b = second.largest_open()
-      if pane_count(b.group) > pane_count(a.group) { b } else { a }
-    }
+    :open(open) => if pane_count(open.group) > 1 { [open] } else { [] }
+    :split(_, first, second) => first.open_groups() + second.open_groups()
   }
 }
 
@@ -105,24 +101,50 @@ fn is_worth_trying(bounds: Bounds, open: Open, axis: Axis, first: Group) -> Bool
     and not bounds.shapes_of(second).is_empty()
 }
 
-fn Draft.complete(self, scene: Scene, bounds: Bounds, edit effort: Effort) -> Outcome {
-  if not effort.spend(10 * scene.panes.size) { return :gave_up }
-  if not @could_fit(scene, bounds) { return :impossible }
-  open = @largest_open()
-  if pane_count(open.group) == 1 { return :found(@finished()) }
-  if not effort.spend(1 << pane_count(open.group)) { return :gave_up }
+// Returns the drafts that could still fit after one group is split, or none if the effort runs out.
+// It stops once it has `enough`.
+fn Draft.next_drafts(
+  self,
+  scene: Scene,
+  bounds: Bounds,
+  open: Open,
+  enough: Int,
+  edit effort: Effort,
+) -> List<Draft>? {
+  if not effort.spend(1 << pane_count(open.group)) { return none }
+  var drafts = List<Draft>()
 
   // Columns come first, because only a stack can break the order in ways that the bounds miss.
   for axis in [Axis.across, :down] {
     var first = next_part(open.group, open.group)
-    while first > 0 {
+    while first > 0 and drafts.size < enough {
       if is_worth_trying(bounds, open, axis, first) {
-        outcome = @with_split(axis, first, open.group - first).complete(scene, bounds, edit effort)
-        if outcome is not :impossible { return outcome }
+        if not effort.spend(10 * scene.panes.size) { return none }
+        draft = @with_split(axis, first, open.group - first)
+        if draft.could_fit(scene, bounds) { drafts.push(draft) }
       }
 
       first = next_part(first, open.group)
     }
+  }
+
+  drafts
+}
+
+fn Draft.complete(self, scene: Scene, bounds: Bounds, edit effort: Effort) -> Outcome {
+  // Splitting the group with the fewest choices finds a dead end before it can be multiplied by
+  // the choices of the others.
+  var fewest: List<Draft>? = none
+  for open in @open_groups().sorted_by(each => pane_count(each.group)) {
+    enough = fewest?.size else Int.max_value()
+    drafts = @next_drafts(scene, bounds, open, enough, edit effort) else return :gave_up
+    if drafts.size < enough { fewest = drafts }
+  }
+
+  choices = fewest else return :found(@finished())
+  for draft in choices {
+    outcome = draft.complete(scene, bounds, edit effort)
+    if outcome is not :impossible { return outcome }
   }
 
   :impossible
