@@ -1,4 +1,4 @@
-// retile [FILE]
+// retile [--json] [FILE]
 //
 // Reads a desktop's screens and windows, and prints where each window should go.
 import cli
@@ -8,7 +8,10 @@ import ./plan
 import ./report
 
 // Retiles windows after monitors come or go. Reads JSON from FILE, or from standard input.
-data Options { file: cli.File? }
+data Options {
+  file: cli.File?,
+  json: Bool,  // print JSON in place of a table
+}
 
 Options is cli.Cli { file as "FILE" }
 
@@ -19,7 +22,8 @@ fn read_desktop(file: cli.File?) -> desktop.Desktop {
 fn main() -> u8 {
   options = cli.read<Options>("retile") catch e { return cli.report(e) }
   input = read_desktop(options.file) catch e { return io.report(2, "retile: {e}") }
-  output = report.as_text(plan.for_desktop(input))
+  plans = plan.for_desktop(input)
+  output = if options.json { report.as_json(plans) } else { report.as_text(plans) }
   io.write_stdout(output) catch e { return io.report(3, "retile: the output is incomplete: {e}") }
   0
 }

@@ -1,8 +1,10 @@
-// Writes the plans out.
+// Writes the plans out, as text for a person or as JSON for a window manager.
+import json { Json }
 import printf
 import unicode
 import ./disturbance { Disturbance }
 import ./geometry { Rect }
+import ./layout { Reason }
 import ./plan { ScreenPlan }
 
 // A name must not be able to control the terminal. Tables clean their own cells.
@@ -45,3 +47,33 @@ fn screen_text(plan: ScreenPlan) -> Text {
 }
 
 pub fn as_text(plans: [ScreenPlan]) -> Text { plans.map(screen_text).join("\n") }
+
+data ShownWindow { name: Text, frame: Rect }
+data MinimizedWindow { name: Text, reason: Reason }
+
+data LayoutReport {
+  shown: List<ShownWindow> = [],
+  minimized: List<MinimizedWindow> = [],
+  disturbance: Disturbance,
+}
+
+data ScreenReport { name: Text, usable: Rect, splits: LayoutReport, grid: LayoutReport }
+data Report is Json { screens: List<ScreenReport> }
+
+fn screen_report(plan: ScreenPlan) -> ScreenReport {
+  var splits = LayoutReport { disturbance: plan.splits_disturbance() }
+  var grid = LayoutReport { disturbance: plan.grid_disturbance() }
+  for index, window in plan.splits.windows {
+    grid.shown.push(ShownWindow { name: window.name, frame: plan.grid[index] })
+    match plan.splits.places[index] {
+      :shown(frame) => splits.shown.push(ShownWindow { name: window.name, frame })
+      :minimized(reason) => splits.minimized.push(MinimizedWindow { name: window.name, reason })
+    }
+  }
+
+  ScreenReport { name: plan.name, usable: plan.splits.area, splits, grid }
+}
+
+pub fn as_json(plans: [ScreenPlan]) -> Text {
+  json.encode(Report { screens: plans.map(screen_report) }) + "\n"
+}
