@@ -25,6 +25,10 @@ fn record_for(window: Window, screens: [Screen]) -> WindowRecord {
 }
 
 pub fn for_desktop(desktop: Desktop) -> List<ScreenPlan> {
+  // Each screen gets a layout of its own usable area.
+  claim result.size == desktop.screens.size
+  claim every index, screen in desktop.screens { result[index].splits.area == screen.usable }
+
   assignments = Legacy.assign_and_tile(
     desktop.screens.map(screen => screen.usable),
     desktop.windows.map(window => record_for(window, desktop.screens)),

@@ -1,0 +1,54 @@
+import ./desktop { Area, Pixels }
+
+const laptop = Screen { name: "laptop", usable: Rect(0, 0, 100, 100) }
+const desk = Screen { name: "desk", usable: Rect(100, 0, 200, 100) }
+
+const mail = Window { name: "mail", frame: Rect(0, 0, 50, 100), screen: "laptop" }
+const code = Window { name: "code", frame: Rect(50, 0, 50, 100), screen: "desk", min_width: 150 }
+
+fn names(plans: [ScreenPlan]) -> List<List<Text>> {
+  plans.map(plan => plan.splits.windows.map(window => window.name))
+}
+
+test "a window goes back to its screen when that's plugged in again" {
+  undocked = for_desktop(Desktop { screens: [laptop], windows: [mail, code] })
+  expect undocked[0].splits.places == [:shown(laptop.usable), :minimized(:too_large)]
+
+  docked = for_desktop(Desktop { screens: [laptop, desk], windows: [mail, code] })
+  expect names(docked) == [["mail"], ["code"]]
+  expect docked[1].splits.places == [:shown(desk.usable)]
+}
+
+test "the assignment is kept, even if another screen has room" {
+  stray = Window { ..code, screen: "gone" }
+  plans = for_desktop(Desktop { screens: [laptop, desk], windows: [mail, stray] })
+  expect names(plans) == [["mail", "code"], []]
+}
+
+type Few = List<(Area, Pixels, Pixels, Int)> where it.size <= 6
+
+test "any sizes and coordinates give a plan with every window in it" (areas: [Area; 2], few: Few) {
+  windows = List.filled_by(few.size, index => {
+    (frame, min_width, min_height, priority) = few[index]
+    Window { name: "{index}", frame, min_width, min_height, priority }
+  })
+
+  screens = areas.map(usable => Screen { name: "{usable}", usable })
+  plans = for_desktop(Desktop { screens, windows })
+  expect names(plans).join([]).sorted() == windows.map(window => window.name)
+  for plan in plans {
+    splits = plan.splits_disturbance()
+    expect splits.pairs_out_of_order == 0 and splits.below_minimum == 0
+    expect plan.grid_disturbance().minimized == 0
+  }
+}
+
+test "the widest desktop and the smallest windows don't overflow" {
+  limit = geometry.max_coordinate
+  usable = each(Rect(0, 0, limit, limit), Rect(-limit, -limit, 3, 1))
+  frames = [Rect(-limit, -limit, 1, 1), Rect(limit - 1, limit - 1, 1, 1), Rect(0, 0, limit, limit)]
+  windows = frames.map(frame => Window { name: "{frame}", frame })
+  plans = for_desktop(Desktop { screens: [Screen { name: "s", usable }], windows })
+  expect plans[0].splits_disturbance().minimized == 0
+  expect plans[0].grid_disturbance().minimized == 0
+}
