@@ -14,3 +14,10 @@
 6. Nothing is minimized when all of a screen's windows can fit. Where the search can't settle that, the output says so.
 
 ## Other rules
+- To fit means to fit in nested splits. Five windows that only fit as a pinwheel don't.
+- Among windows of equal priority, those earlier in the input are kept first. A later one still stays if there's room for it.
+- A minimized window isn't moved to another screen, even one with room.
+- A newly attached screen stays empty unless the assignment sends a window there. A screen whose windows are all too large for it is left bare.
+- A window that's equally close to two screens goes to the one that's listed first.
+- The old grid is filled row by row in the order of the input, stretches a short last row, and ignores minimum sizes and priorities.
+- Input is refused if it has no screen, screens that overlap (list a mirrored pair once), two screens or two windows with one name, an empty name, an unknown field, a size below 1, or a size or an edge beyond ±2,147,483,647, which is what the C module can hold.
