@@ -2,19 +2,16 @@
 //
 // Windows from three monitors can't stay where they were, so the best that a layout can do is to
 // look like their arrangement, scaled to the screen. Each window is measured against that.
-import arrays
 import json { Json }
 import ./desktop { Window }
 import ./geometry { Axis, Rect }
 import ./layout { Place }
 
-// Returns a frame's start and length along one axis, once `low` to `high` is scaled to the area.
-fn scale_span(frame: Rect, low: Int, high: Int, area: Rect, axis: Axis) -> (Int, Int) {
-  [start, end] = arrays.map([frame.start(axis), frame.end(axis)], edge => {
-    area.length(axis).mul_div(edge - low, high - low, :half_even) else panic("a frame is empty")
-  })
-
-  (area.start(axis) + start, end - start)
+// Returns where an edge lands along one axis, once `low` to `high` is scaled to the area.
+fn scale_edge(edge: Int, low: Int, high: Int, area: Rect, axis: Axis) -> Int {
+  offset = area.length(axis).mul_div(edge - low, high - low, :half_even)
+    else panic("a frame is never empty")
+  area.start(axis) + offset
 }
 
 // Scales and moves the windows' frames together, so that the box around them becomes `area`.
@@ -24,8 +21,10 @@ pub fn scaled_frames(windows: [Window], area: Rect) -> List<Rect> {
   right = windows.map(window => window.frame.right()).max() else return []
   bottom = windows.map(window => window.frame.bottom()).max() else return []
   windows.map(window => {
-    (x, width) = scale_span(window.frame, left, right, area, :across)
-    (y, height) = scale_span(window.frame, top, bottom, area, :down)
+    x = scale_edge(window.frame.x, left, right, area, :across)
+    y = scale_edge(window.frame.y, top, bottom, area, :down)
+    width = scale_edge(window.frame.right(), left, right, area, :across) - x
+    height = scale_edge(window.frame.bottom(), top, bottom, area, :down) - y
     Rect(x, y, width, height)
   })
 }
