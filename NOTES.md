@@ -15,6 +15,7 @@
 
 ## Other rules
 - To fit means to fit in nested splits. Five windows that only fit as a pinwheel don't.
+- Windows that don't fit by themselves may fit along with others, which fill the holes that their order leaves. A window is only minimized for lack of room if no windows of lower rank could make it fit.
 - Among windows of equal priority, those earlier in the input are kept first. A later one still stays if there's room for it.
 - A minimized window isn't moved to another screen, even one with room.
 - A newly attached screen stays empty unless the assignment sends a window there. A screen whose windows are all too large for it is left bare.

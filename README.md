@@ -51,7 +51,7 @@ With `--json`, each of `screens` has its `name` and `usable`, and two layouts, `
 | Reason | Why the window is minimized |
 |-|-|
 | `too_large` | Its minimum size is larger than the screen. |
-| `no_room` | No nested splits hold it, in order, with the windows kept before it. |
+| `no_room` | No nested splits hold it, in order, with the windows kept before it, whether or not later ones are added. |
 | `not_found` | The search gave up, so there may have been room. |
 | `outranked` | A window of higher priority was minimized for one of the two reasons above. |
 

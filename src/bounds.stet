@@ -15,6 +15,7 @@ pub data Extent { width: Int, height: Int }
 pub type Shapes = List<Extent>
 
 pub type Bounds {
+  pub readonly allows_holes: Bool,  // Whether the panes may leave some of the screen bare.
   screen: Extent,
   shapes: List<Shapes>,   // For each group.
   left_of: List<Group>,   // For each group, the panes that were left of any of its own.
@@ -53,10 +54,11 @@ pub fn Bounds.add_split(self, edit shapes: Shapes, axis: Axis, first: [Extent], 
   }
 }
 
-// Says whether the order could allow a split. Both rows of a stack reach both of its sides, so
-// each needs a pane that had nothing to its left, and one that had nothing to its right.
+// Says whether the order could allow a split. Without holes, both rows of a stack reach both of its
+// sides, so each needs a pane that had nothing to its left, and one that had nothing to its right.
 pub fn Bounds.allows(self, axis: Axis, first: Group, second: Group) -> Bool {
   if axis is :across { return (@left_of[first] & second) == 0 }
+  if @allows_holes { return true }
   whole = first | second
   ends = [@leftmost[whole], whole & ~@left_of[whole]]
   ends.all(end => (first & end) != 0 and (second & end) != 0)
@@ -85,9 +87,9 @@ fn Bounds.shapes_from_parts(self, whole: Group) -> Shapes {
 }
 
 // This takes about 3^n steps for n panes, each of which has to fit the screen alone.
-pub fn Bounds.new(scene: Scene) -> Bounds {
+pub fn Bounds.new(scene: Scene, allows_holes: Bool = false) -> Bounds {
   screen = Extent { width: scene.area.width, height: scene.area.height }
-  var bounds = Bounds { screen, shapes: [[]], left_of: [0], leftmost: [0] }
+  var bounds = Bounds { allows_holes, screen, shapes: [[]], left_of: [0], leftmost: [0] }
   for group in 1..(1 << scene.panes.size) {
     var left_of = 0, leftmost = 0
     for index, pane in scene.panes {

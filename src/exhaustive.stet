@@ -52,12 +52,19 @@ fn Draft.shapes(self, bounds: Bounds) -> Shapes {
 }
 
 // Adds what's known so far about the panes' left and right edges.
-fn Draft.add_gaps(self, scene: Scene, edit spacing: Spacing, start: Line, end: Line) {
+fn Draft.add_gaps(
+  self,
+  scene: Scene,
+  bounds: Bounds,
+  edit spacing: Spacing,
+  start: Line,
+  end: Line,
+) {
   match self {
     :open(open) => for index, pane in scene.panes {
       if not has_pane(open.group, index) { continue }
-      is_alone = pane_count(open.group) == 1
-      (left, right) = if is_alone { (start, end) } else { (spacing.add_line(), spacing.add_line()) }
+      fills_it = pane_count(open.group) == 1 and not bounds.allows_holes
+      (left, right) = if fills_it { (start, end) } else { (spacing.add_line(), spacing.add_line()) }
       spacing.keep_apart(start, left, 0)
       spacing.keep_apart(left, right, pane.min_width)
       spacing.keep_apart(right, end, 0)
@@ -65,12 +72,12 @@ fn Draft.add_gaps(self, scene: Scene, edit spacing: Spacing, start: Line, end: L
     }
     :split(:across, first, second) => {
       line = spacing.add_line()
-      first.add_gaps(scene, edit spacing, start, line)
-      second.add_gaps(scene, edit spacing, line, end)
+      first.add_gaps(scene, bounds, edit spacing, start, line)
+      second.add_gaps(scene, bounds, edit spacing, line, end)
     }
     :split(:down, first, second) => {
-      first.add_gaps(scene, edit spacing, start, end)
-      second.add_gaps(scene, edit spacing, start, end)
+      first.add_gaps(scene, bounds, edit spacing, start, end)
+      second.add_gaps(scene, bounds, edit spacing, start, end)
     }
   }
 }
@@ -79,7 +86,7 @@ fn Draft.add_gaps(self, scene: Scene, edit spacing: Spacing, start: Line, end: L
 fn Draft.could_fit(self, scene: Scene, bounds: Bounds) -> Bool {
   if @shapes(bounds).is_empty() { return false }
   var spacing = Spacing.with_fences(scene)
-  @add_gaps(scene, edit spacing, start_line, end_line)
+  @add_gaps(scene, bounds, edit spacing, start_line, end_line)
   spacing.latest(scene.area.width) is not none
 }
 
@@ -150,10 +157,20 @@ fn Draft.complete(self, scene: Scene, bounds: Bounds, edit effort: Effort) -> Ou
   :impossible
 }
 
-// Each pane has to fit the screen alone.
-pub fn find_fit(scene: Scene, edit effort: Effort) -> Outcome {
+fn search(scene: Scene, allows_holes: Bool, edit effort: Effort) -> Outcome {
   count = scene.panes.size
   if count > max_panes or not effort.spend(3.pow(count)) { return :gave_up }
   Draft.open(Open { group: (1 << count) - 1, barred: none })
-    .complete(scene, Bounds(scene), edit effort)
+    .complete(scene, Bounds(scene, allows_holes), edit effort)
+}
+
+// Each pane has to fit the screen alone.
+pub fn find_fit(scene: Scene, edit effort: Effort) -> Outcome {
+  search(scene, allows_holes: false, edit effort)
+}
+
+// Panes that don't fit by themselves may fit along with others, which fill the holes that their
+// order leaves. If this is true, they don't even fit with holes, so no others can help.
+pub fn is_hopeless(scene: Scene, edit effort: Effort) -> Bool {
+  search(scene, allows_holes: true, edit effort) is :impossible
 }

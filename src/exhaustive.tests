@@ -1,5 +1,6 @@
+import random
 import ./geometry { Rect }
-import ./samples { scene_of, window }
+import ./samples { pinwheel, random_tiles, scene_of, tight, window }
 
 const screen = Rect(0, 0, 100, 100)
 
@@ -8,4 +9,21 @@ test "it only says that nothing fits when it has had the steps to be sure" {
   var plenty = Effort(10_000), little = Effort(100)
   expect find_fit(scene, edit plenty) is :impossible
   expect find_fit(scene, edit little) is :gave_up
+}
+
+test "part of a tiling is never hopeless" (seed: u64) {
+  var rng = random.new(seed), effort = Effort(100_000_000)
+  tiles = random_tiles(screen, 9, edit rng)
+  windows = tiles[rng.between(1, 3)..].map(tile => tight(tile))
+  expect not is_hopeless(scene_of(screen, windows), edit effort)
+}
+
+test "a pinwheel doesn't fit, but is only hopeless if nothing could fill its corner" {
+  area = Rect(0, 0, 4, 3)
+  var windows = pinwheel.map(tile => tight(tile)), effort = Effort(100_000)
+  expect find_fit(scene_of(area, windows), edit effort) is :impossible
+  expect not is_hopeless(scene_of(area, windows), edit effort)
+
+  windows[4].min_height = 2
+  expect is_hopeless(scene_of(area, windows), edit effort)
 }

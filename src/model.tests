@@ -25,10 +25,9 @@ fn halves(rect: Rect) -> List<(Rect, Rect)> {
   pairs
 }
 
-fn has_minimums(region: Region) -> Bool {
-  region.windows.all(each => {
-    each.min_width <= region.rect.width and each.min_height <= region.rect.height
-  })
+fn has_minimums(rect: Rect, windows: [Window]) -> Bool {
+  windows.all(each => each.min_width <= rect.width and each.min_height <= rect.height)
+    and windows.sum(each => each.min_width * each.min_height) <= rect.width * rect.height
 }
 
 fn can_finish(regions: [Region]) -> Bool {
@@ -36,14 +35,14 @@ fn can_finish(regions: [Region]) -> Bool {
   if not singles.all(a => singles.all(b => keeps_order(a, b))) { return false }
   at = regions.find_where(region => region.windows.size > 1) else return true
   windows = regions[at].windows
+  cuts = halves(regions[at].rect)
   for choice in 1..(1 << windows.size) - 1 {
     var parts = [List<Window>(), List<Window>()]
     for index, window in windows { parts[(choice >> index) % 2].push(window) }
-    for (a, b) in halves(regions[at].rect) {
+    for (a, b) in cuts {
+      if not has_minimums(a, parts[0]) or not has_minimums(b, parts[1]) { continue }
       pair = [Region { rect: a, windows: parts[0] }, Region { rect: b, windows: parts[1] }]
-      if pair.all(has_minimums) and can_finish(regions[..at] + pair + regions[at + 1..]) {
-        return true
-      }
+      if can_finish(regions[..at] + pair + regions[at + 1..]) { return true }
     }
   }
 
@@ -51,31 +50,30 @@ fn can_finish(regions: [Region]) -> Bool {
 }
 
 pub fn can_all_fit(area: Rect, windows: [Window]) -> Bool {
-  whole = Region { rect: area, windows }
-  has_minimums(whole) and can_finish([whole])
+  has_minimums(area, windows) and can_finish([Region { rect: area, windows }])
 }
 
-// Says for each window whether it should be visible. It drops the lowest priority until the rest
-// fit, and then takes back what it can of the last priority that it dropped, in the input's order.
+// Says for each window whether it should be visible. It goes through every set of windows, with
+// those that have the higher ranks first, and takes the first that respects the priorities and
+// fits.
 pub fn visible(area: Rect, windows: [Window]) -> List<Bool> {
-  var flags = windows.map(window => can_all_fit(area, [window])), last_dropped = List<Size>()
-  while not can_all_fit(area, flagged(windows, flags)) {
-    lowest = flagged(windows, flags).map(window => window.priority).min()
-    last_dropped.clear()
-    for index, window in windows {
-      if flags[index] and window.priority == lowest {
-        flags[index] = false
-        last_dropped.push(index)
-      }
-    }
+  ranked = List
+    .filled_by(windows.size, index => index)
+    .filter(index => can_all_fit(area, [windows[index]]))
+    .sorted_by(index => -windows[index].priority)
+
+  for set in reverse 1..(1 << ranked.size) {
+    var flags = List.filled(windows.size, false)
+    for rank, index in ranked { flags[index] = (set >> (ranked.size - 1 - rank)) % 2 == 1 }
+    shown = flagged(windows, flags)
+    is_fair = ranked.all(index => {
+      flags[index] or shown.all(other => other.priority >= windows[index].priority)
+    })
+
+    if is_fair and can_all_fit(area, shown) { return flags }
   }
 
-  for index in last_dropped {
-    flags[index] = true
-    flags[index] = can_all_fit(area, flagged(windows, flags))
-  }
-
-  flags
+  List.filled(windows.size, false)
 }
 
 fn flagged(windows: [Window], flags: [Bool]) -> List<Window> {

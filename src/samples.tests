@@ -8,6 +8,27 @@ pub fn window(frame: Rect, min_width: Int = 1, min_height: Int = 1, priority: In
   Window { name: "window", frame, min_width, min_height, priority }
 }
 
+// A window that needs all of the room that it had.
+pub fn tight(tile: Rect, priority: Int = 0) -> Window {
+  window(tile, tile.width, tile.height, priority)
+}
+
+// With the corner, these are nested splits of a screen of 4 by 3. Without it they only fit as a
+// pinwheel, since the first has to stay left of the last.
+//
+//   0 0 0 corner
+//   1 2 2 4
+//   1 3 3 3
+pub const pinwheel = [
+  Rect(0, 0, 3, 1),
+  Rect(0, 1, 1, 2),
+  Rect(1, 1, 2, 1),
+  Rect(1, 2, 3, 1),
+  Rect(3, 1, 1, 1),
+]
+
+pub const corner = Rect(3, 0, 1, 1)
+
 pub fn scene_of(area: Rect, windows: [Window]) -> Scene {
   Scene(area, windows, List.filled_by(windows.size, index => Size(index)))
 }
@@ -17,8 +38,10 @@ pub fn random_tiles(area: Rect, count: Int, edit rng: random.Rng) -> List<Rect> 
   var tiles: List<Rect> = [area]
   while tiles.size < count {
     tile = tiles.remove(tiles.find_max_by(each => each.width * each.height) else panic("empty"))
-    axis = if rng.below(tile.width + tile.height) < tile.width { Axis.across } else { :down }
-    (first, second) = tile.cut(axis, tile.length(axis) * rng.between(25, 75) / 100)
+    is_across = rng.below(tile.width + tile.height) < tile.width
+    axis = if tile.width > 1 and (is_across or tile.height == 1) { Axis.across } else { :down }
+    length = max(tile.length(axis) * rng.between(25, 75) / 100, 1)
+    (first, second) = tile.cut(axis, length)
     tiles.extend([first, second])
   }
 

@@ -37,6 +37,9 @@ pub fn Scene.new(area: Rect, windows: [Window], chosen: [Size]) -> Scene {
   Scene { area, panes }
 }
 
+// Returns the panes' indexes among all of the screen's windows.
+pub fn Scene.members(self) -> List<Size> { @panes.map(pane => pane.window) }
+
 // A chain is a series of panes, each of which was left of the next. Returns for each pane the
 // greatest total of a chain that ends with it.
 pub fn Scene.chain_lengths(self, length: fn(Pane) -> Int) -> List<Int> {

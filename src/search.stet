@@ -13,6 +13,9 @@ import ./tree { Outcome, Tree }
 // What one screen may spend on finding fits, which comes to a few seconds.
 const fitting_steps = 200_000_000
 
+// Roughly what it takes to set up a scene and try the quick guesses on it.
+const steps_per_pane = 100
+
 // Tries the cheap ways first. `grown` is a tree that keeps the order, and may nearly fit.
 fn find_fit(scene: Scene, grown: Tree?, edit effort: Effort) -> Outcome {
   if scene.is_plainly_overfull() { return :impossible }
@@ -40,39 +43,82 @@ fn candidates(area: Rect, windows: [Window]) -> List<Size> {
   indexes
 }
 
+type Attempt = fits(Choice) | no_room | gave_up
+
+// Looks for a fit for a scene. If it has none by itself, this tries it with some of the `later`
+// windows, in their order of rank, since they may fill the holes that it leaves.
+fn fit_with_fillers(
+  scene: Scene,
+  windows: [Window],
+  later: [Size],
+  grown: Tree?,
+  edit effort: Effort,
+) -> Attempt {
+  match find_fit(scene, grown, edit effort) {
+    :found(tree) => return :fits(Choice { scene, tree })
+    :gave_up => return :gave_up
+    :impossible => {}
+  }
+
+  if later.is_empty() or scene.is_plainly_overfull() { return :no_room }
+  if effort.lend_half(loan => exhaustive.is_hopeless(scene, edit loan)) { return :no_room }
+
+  // To pass over a window is to minimize it, which rules out all those of lower priority.
+  peers = later.filter(index => windows[index].priority == windows[later[0]].priority)
+  for at, filler in peers {
+    if not effort.spend(steps_per_pane * scene.panes.size) { return :gave_up }
+    filled = Scene(scene.area, windows, scene.members() + [filler])
+    rest = if at == 0 { later[1..] } else { peers[at + 1..] }
+    attempt = fit_with_fillers(filled, windows, rest, none, edit effort)
+    if attempt is not :no_room { return attempt }
+  }
+
+  :no_room
+}
+
+// Tries to show one more window than `choice` does.
+fn add_window(
+  area: Rect,
+  windows: [Window],
+  choice: Choice?,
+  index: Size,
+  later: [Size],
+  edit effort: Effort,
+) -> Attempt {
+  last = choice
+    else return fit_with_fillers(Scene(area, windows, [index]), windows, later, none, edit effort)
+
+  scene = Scene(area, windows, last.scene.members() + [index])
+  pane = scene.panes.find_where(each => each.window == index) else panic("it was just added")
+  grown = anneal.with_pane(scene, last.tree, pane, edit effort)
+  fit_with_fillers(scene, windows, later, grown, edit effort)
+}
+
 // Keeps every candidate if it can. Otherwise it keeps them one at a time, and once one has found
 // no room, only tries the others of the same priority. It sets the reason of each that it tries.
 fn choose(area: Rect, windows: [Window], edit reasons: [Reason]) -> Choice? {
-  ranked = candidates(area, windows)
-  if ranked.is_empty() { return none }
-  var effort = Effort(fitting_steps)
-  everything = Scene(area, windows, ranked)
+  var waiting = candidates(area, windows), effort = Effort(fitting_steps)
+  if waiting.is_empty() { return none }
+  everything = Scene(area, windows, waiting)
   if find_fit(everything, none, edit effort) is :found(tree) {
     return Choice { scene: everything, tree }
   }
 
-  var kept = List<Size>(), choice: Choice? = none, cutoff: Int? = none
-  for index in ranked {
-    if cutoff is some(priority) and windows[index].priority < priority { break }
-    scene = Scene(area, windows, copy kept + [index])
-    pane = scene.panes.find_where(each => each.window == index) else panic("it was just added")
-    grown = if choice is some(last) {
-      anneal.with_pane(scene, last.tree, pane, edit effort)
-    } else {
-      none
-    }
-
-    match find_fit(scene, grown, edit effort) {
-      :found(tree) => {
-        kept.push(index)
-        choice = Choice { scene, tree }
+  var choice: Choice? = none
+  while not waiting.is_empty() {
+    index = waiting.remove(0)
+    match add_window(area, windows, choice, index, waiting, edit effort) {
+      :fits(larger) => {
+        kept = Set.of(larger.scene.members())
+        waiting.retain(other => not kept.has(other))
+        choice = larger
         continue
       }
-      :impossible => reasons[index] = :no_room
+      :no_room => reasons[index] = :no_room
       :gave_up => reasons[index] = :not_found
     }
 
-    cutoff = windows[index].priority
+    waiting.retain(other => windows[other].priority == windows[index].priority)
   }
 
   choice

@@ -1,7 +1,7 @@
 import random
 import ./layout { Place }
 import ./model
-import ./samples { random_tiles, window }
+import ./samples { corner, pinwheel, random_tiles, tight, window }
 
 const screen = Rect(0, 0, 100, 100)
 
@@ -68,6 +68,37 @@ test "windows that only fit as staggered rows are all kept" {
   expect places(windows).all(place => place is :shown(_))
 }
 
+const small_screen = Rect(0, 0, 4, 3)
+
+fn minimized(area: Rect, windows: [Window]) -> List<(Int, Reason)> {
+  var found = List<(Int, Reason)>()
+  for index, place in arrange(area, windows).places {
+    if place is :minimized(reason) { found.push((index, reason)) }
+  }
+
+  found
+}
+
+test "a window stays if one of lower priority fills the hole that it would leave" {
+  five = pinwheel.map(tile => tight(tile, 2))
+  expect minimized(small_screen, five) == [(4, :no_room)]
+  expect minimized(small_screen, five + [tight(corner, 1)]).is_empty()
+  expect minimized(small_screen, five + [tight(corner, 1), tight(corner, 0)]) == [(6, :no_room)]
+}
+
+test "a hole can be filled past a window that has no room, but only in a tie with it" {
+  six = pinwheel.map(tile => tight(tile, 2)) + [tight(small_screen, 1)]
+  expect minimized(small_screen, six + [tight(corner, 1)]) == [(5, :no_room)]
+  expect minimized(small_screen, six + [tight(corner, 0)])
+    == [(4, :no_room), (5, :outranked), (6, :outranked)]
+}
+
+fn expect_as_model(area: Rect, windows: [Window]) {
+  found = arrange(area, windows).places
+  expect found.map(place => place is :shown(_)) == model.visible(area, windows)
+  expect not found.has(:minimized(:not_found))
+}
+
 fn check_against_model(edit rng: random.Rng) {
   area = Rect(0, 0, rng.between(4, 6), rng.between(2, 4))
   windows = List.filled_by(rng.between(2, 6), _ => {
@@ -75,14 +106,47 @@ fn check_against_model(edit rng: random.Rng) {
     window(frame, rng.between(1, 1 + rng.below(5)), rng.between(1, 1 + rng.below(3)), rng.below(3))
   })
 
-  found = arrange(area, windows).places
-  expect found.map(place => place is :shown(_)) == model.visible(area, windows)
-  expect not found.has(:minimized(:not_found))
+  expect_as_model(area, windows)
 }
 
 test "it minimizes just the windows that a search of every pixel does" (seed: u64) {
   var rng = random.new(seed)
   for _ in 0..3 { check_against_model(edit rng) }
+}
+
+test "a full screen with one window too many, of any rank, loses just what the model does" (
+  seed: u64,
+) {
+  var rng = random.new(seed)
+  area = Rect(0, 0, rng.between(5, 7), rng.between(4, 5))
+  extra = Rect(rng.below(5), 0, rng.between(1, 3), rng.between(1, 3))
+  tiles = random_tiles(area, rng.between(6, 8), edit rng) + [extra]
+  var windows = tiles.map(tile => tight(tile, rng.below(3)))
+  rng.shuffle(edit windows)
+  expect_as_model(area, windows)
+}
+
+test "the pinwheel, its corner and one window too many agree with the model in any order" (
+  seed: u64,
+) {
+  var rng = random.new(seed)
+  extra = Rect(rng.below(4), 0, rng.between(1, 4), rng.between(1, 3))
+  var windows = (pinwheel[..] + [corner, extra]).map(tile => tight(tile, rng.below(2)))
+  rng.shuffle(edit windows)
+  expect_as_model(small_screen, windows)
+}
+
+fn check_one_too_many(count: Int, seed: u64) {
+  area = Rect(0, 0, 1920, 1080)
+  var rng = random.new(seed)
+  tiles = random_tiles(area, count, edit rng)
+  windows = tiles.map(tile => tight(tile, rng.between(1, 5))) + [tight(Rect(5, 5, 50, 50))]
+  expect arrange(area, windows).places
+    == tiles.map(tile => Place.shown(tile)) + [:minimized(:no_room)]
+}
+
+test "a full screen stays as it is when a window of lower priority comes to it" (seed: u64) {
+  check_one_too_many(each(7, 10, 12), seed)
 }
 
 // Windows that are known to fit: their minimums are most of the tiles of a random tiling. Their
