@@ -16,17 +16,22 @@ const fitting_steps = 200_000_000
 // Roughly what it takes to set up a scene and try the quick guesses on it.
 const steps_per_pane = 100
 
+fn guess_fit(scene: Scene) -> Tree? {
+  traced = sketch.traced(scene)
+  if placement.place(scene, traced) is not none { return traced }
+  packed = sketch.packed(scene)
+  if placement.place(scene, packed) is not none { packed } else { none }
+}
+
 // Tries the cheap ways first. `grown` is a tree that keeps the order, and may nearly fit.
 fn find_fit(scene: Scene, grown: Tree?, edit effort: Effort) -> Outcome {
   if scene.is_plainly_overfull() { return :impossible }
-  traced = sketch.traced(scene)
-  if placement.place(scene, traced) is not none { return :found(traced) }
-  packed = sketch.packed(scene)
-  if placement.place(scene, packed) is not none { return :found(packed) }
+  if guess_fit(scene) is some(tree) { return :found(tree) }
   if grown is some(tree) and placement.place(scene, tree) is not none { return :found(tree) }
 
   outcome = effort.lend_half(loan => exhaustive.find_fit(scene, edit loan))
-  if outcome is :gave_up { anneal.squeeze(scene, grown else packed, edit effort) } else { outcome }
+  if outcome is not :gave_up { return outcome }
+  anneal.squeeze(scene, grown else sketch.packed(scene), edit effort)
 }
 
 // The windows to show, with a tree that fits them.
@@ -94,6 +99,22 @@ fn add_window(
   fit_with_fillers(scene, windows, later, grown, edit effort)
 }
 
+// Leaves off the lowest ranks until a quick guess fits the rest. A screen that was full before more
+// windows came is easier to fit whole than a window at a time, as each step would have holes.
+fn head_start(area: Rect, windows: [Window], ranked: [Size], steps: Size) -> Choice? {
+  var effort = Effort(steps)
+  counts = List.filled_by(ranked.size - 1, rank => rank + 1)
+  most =
+    counts.partition_point(count => not Scene(area, windows, ranked[..count]).is_plainly_overfull())
+  for count in reverse counts[..most] {
+    if not effort.spend(steps_per_pane * count) { break }
+    scene = Scene(area, windows, ranked[..count])
+    if guess_fit(scene) is some(tree) { return Choice { scene, tree } }
+  }
+
+  none
+}
+
 // Keeps every candidate if it can. Otherwise it keeps them one at a time, and once one has found
 // no room, only tries the others of the same priority. It sets the reason of each that it tries.
 fn choose(area: Rect, windows: [Window], edit reasons: [Reason]) -> Choice? {
@@ -104,7 +125,8 @@ fn choose(area: Rect, windows: [Window], edit reasons: [Reason]) -> Choice? {
     return Choice { scene: everything, tree }
   }
 
-  var choice: Choice? = none
+  var choice = head_start(area, windows, waiting, fitting_steps / 200)
+  waiting.remove_range(0, choice?.scene.panes.size else 0)
   while not waiting.is_empty() {
     index = waiting.remove(0)
     match add_window(area, windows, choice, index, waiting, edit effort) {

@@ -136,17 +136,16 @@ test "the pinwheel, its corner and one window too many agree with the model in a
   expect_as_model(small_screen, windows)
 }
 
-fn check_one_too_many(count: Int, seed: u64) {
+test "a full screen stays as it is when windows of lower priority come to it" (
+  count: TileCount,
+  seed: u64,
+) {
   area = Rect(0, 0, 1920, 1080)
   var rng = random.new(seed)
   tiles = random_tiles(area, count, edit rng)
-  windows = tiles.map(tile => tight(tile, rng.between(1, 5))) + [tight(Rect(5, 5, 50, 50))]
-  expect arrange(area, windows).places
-    == tiles.map(tile => Place.shown(tile)) + [:minimized(:no_room)]
-}
-
-test "a full screen stays as it is when a window of lower priority comes to it" (seed: u64) {
-  check_one_too_many(each(7, 10, 12), seed)
+  newcomers = [tight(Rect(5, 5, 50, 50), 0), tight(Rect(5, 5, 50, 50), -1)]
+  expect arrange(area, tiles.map(tile => tight(tile, rng.between(1, 5))) + newcomers).places
+    == tiles.map(tile => Place.shown(tile)) + [:minimized(:no_room), :minimized(:outranked)]
 }
 
 // Windows that are known to fit: their minimums are most of the tiles of a random tiling. Their
@@ -170,4 +169,12 @@ test "twenty windows are all kept with some room to spare" {
   area = Rect(0, 0, 1920, 1080)
   windows = scrambled_tiles(area, 20, 80, u64(each(0..3)))
   expect arrange(area, windows).places.all(place => place is :shown(_))
+}
+
+test "a window too many is the only one to go, even if the rows have to be found again" {
+  area = Rect(0, 0, 1920, 1080)
+  windows = scrambled_tiles(area, 10, 100, u64(each(0..40))) + [tight(Rect(5, 5, 50, 50), -1)]
+  var reasons = List.filled(11, Reason.outranked)
+  choice = choose(area, windows, edit reasons) else panic("the first window fits")
+  expect choice.scene.members().sorted() == List.filled_by(10, index => Size(index))
 }
