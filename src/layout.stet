@@ -38,11 +38,27 @@ spec fn stays_left(a: Window, a_place: Place, b: Window, b_place: Place) -> Bool
   }
 }
 
+spec fn is_too_large(window: Window, area: Rect) -> Bool {
+  window.min_width > area.width or window.min_height > area.height
+}
+
 spec fn yields_fairly(area: Rect, a: Window, a_place: Place, b: Window, b_place: Place) -> Bool {
   if a_place is :minimized(_) and b_place is :shown(_) {
-    a.priority <= b.priority or a.min_width > area.width or a.min_height > area.height
+    a.priority <= b.priority or is_too_large(a, area)
   }
 }
+
+// Says whether a window is shown that has a higher priority than window i, or the same and is
+// earlier in the input.
+spec fn shows_one_ahead_of(i: Int, windows: [Window], places: [Place]) -> Bool {
+  any j in 0..windows.size {
+    places[j] is :shown(_)
+      and (windows[j].priority > windows[i].priority
+        or (windows[j].priority == windows[i].priority and j < i))
+  }
+}
+
+spec fn found_no_room(place: Place) -> Bool { place is :minimized(:no_room | :not_found) }
 
 pub type Layout {
   pub readonly area: Rect,
@@ -62,12 +78,36 @@ pub type Layout {
     stays_left(@windows[i], @places[i], @windows[j], @places[j])
       and yields_fairly(@area, @windows[i], @places[i], @windows[j], @places[j])
   }
+  // A window that could be shown alone only gives way if one that ranks ahead of it is shown. So a
+  // screen is only bare if all of its windows are too large for it.
+  claim every i in 0..@windows.size {
+    if @places[i] is :minimized(_) and not is_too_large(@windows[i], @area) {
+      shows_one_ahead_of(i, @windows, @places)
+    }
+  }
+  // `too_large` is given to just the windows that are.
+  claim every i in 0..@windows.size {
+    (@places[i] is :minimized(:too_large)) == is_too_large(@windows[i], @area)
+  }
+  // `outranked` is given to just the others that are below a window that found no room.
+  claim every i in 0..@windows.size {
+    if not is_too_large(@windows[i], @area) {
+      (@places[i] is :minimized(:outranked)) == any j in 0..@windows.size {
+        found_no_room(@places[j]) and @windows[j].priority > @windows[i].priority
+      }
+    }
+  }
 
 // Gives each of the tiling's windows its part of the area.
 fn Tiling.show(self, area: Rect, edit places: List<Place>) {
   claim places.size == (old places).size
   claim every x: Int, y: Int {
     depth(places, x, y) == depth(old places, x, y) + if holds(area, x, y) { 1 } else { 0 }
+  }
+
+  claim every i in 0..places.size {
+    places[i] == (old places)[i]
+      or (places[i] is :shown(rect) and rect.width <= area.width and rect.height <= area.height)
   }
 
   match self {
@@ -91,6 +131,14 @@ fn may_pair(area: Rect, a: Window, a_place: Place, b: Window, b_place: Place) ->
   }
 }
 
+fn may_minimize(area: Rect, windows: [Window], places: [Place], i: Size) -> Bool {
+  require i < windows.size and places.size == windows.size
+
+  not windows[i].fits_in(area) or any j in 0..windows.size {
+    places[j] is :shown(_) and (windows[j].priority, i) > (windows[i].priority, j)
+  }
+}
+
 fn keeps_rules(area: Rect, windows: [Window], places: [Place]) -> Bool {
   require places.size == windows.size
   claim if result {
@@ -104,19 +152,86 @@ fn keeps_rules(area: Rect, windows: [Window], places: [Place]) -> Bool {
     }
   }
 
+  claim if result {
+    every i in 0..windows.size {
+      if places[i] is :minimized(_) and not is_too_large(windows[i], area) {
+        shows_one_ahead_of(i, windows, places)
+      }
+    }
+  }
+
   (every i in 0..windows.size { places[i] is not :shown(rect) or windows[i].fits_in(rect) })
+    and (every i in 0..windows.size {
+      places[i] is :shown(_) or may_minimize(area, windows, places, i)
+    })
     and every i in 0..windows.size, j in 0..windows.size {
       may_pair(area, windows[i], places[i], windows[j], places[j])
     }
 }
 
-// `reasons` says for each window why it's minimized, if the tiling leaves it out.
-pub fn Layout.new(area: Rect, windows: [Window], reasons: [Reason], tiling: Tiling?) -> Layout {
-  require reasons.size == windows.size
-  claim result.area == area and result.windows == windows
+// Returns the highest priority among the windows that found no room.
+fn highest_left_out(windows: [Window], places: [Place]) -> Int {
+  require places.size == windows.size
+  claim every i in 0..windows.size {
+    if found_no_room(places[i]) { windows[i].priority <= result }
+  }
 
-  var places = reasons.map(reason => Place.minimized(reason))
+  claim result == Int.min_value()
+    or any i in 0..windows.size { found_no_room(places[i]) and windows[i].priority == result }
+
+  var highest = Int.min_value()
+  for index, place in places {
+    if place is :minimized(:no_room | :not_found) {
+      highest = max(highest, windows[index].priority)
+    }
+  }
+
+  highest
+}
+
+fn mark_outranked(windows: [Window], edit places: List<Place>, cutoff: Int) {
+  require places.size == windows.size
+  claim places.size == windows.size
+  claim every x: Int, y: Int { depth(places, x, y) == depth(old places, x, y) }
+  claim every i in 0..windows.size {
+    places[i]
+      == if found_no_room((old places)[i]) and windows[i].priority < cutoff {
+        :minimized(:outranked)
+      } else {
+        (old places)[i]
+      }
+  }
+
+  for index, window in windows {
+    if places[index] is :minimized(:no_room | :not_found) and window.priority < cutoff {
+      places[index] = :minimized(:outranked)
+    }
+  }
+}
+
+// `ruled_out` has the windows that the search showed there's no room for.
+pub fn Layout.new(area: Rect, windows: [Window], ruled_out: [Size], tiling: Tiling?) -> Layout {
+  claim result.area == area and result.windows == windows
+  claim every i in 0..windows.size {
+    if found_no_room(result.places[i]) {
+      (result.places[i] is :minimized(:no_room)) == ruled_out.has(i)
+    }
+  }
+
+  var places = List.filled_by(windows.size, index => {
+    Place.minimized(
+      if not windows[index].fits_in(area) {
+        :too_large
+      } else if ruled_out.has(index) {
+        :no_room
+      } else {
+        :not_found
+      }
+    )
+  })
+
   if tiling is some(splits) { splits.show(area, edit places) }
+  mark_outranked(windows, edit places, highest_left_out(windows, places))
   if not keeps_rules(area, windows, places) {
     panic("the search proposed a layout that breaks a rule")
   }

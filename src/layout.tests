@@ -11,7 +11,7 @@ const hidden = Place.minimized(:no_room)
 
 test "a tiling becomes rectangles" {
   tiling = Tiling.split(:down, 45, :split(:across, 30, :window(0), :window(1)), :window(2))
-  expect Layout(screen, windows, [:no_room; 3], tiling).places
+  expect Layout(screen, windows, [], tiling).places
     == [:shown(Rect(10, 20, 30, 45)), :shown(Rect(40, 20, 70, 45)), :shown(Rect(10, 65, 100, 15))]
 }
 
@@ -29,4 +29,16 @@ test "the check lets a window give way to a lower priority only if it's too larg
   expect not keeps_rules(screen, windows, [hidden, hidden, :shown(screen)])
   tiny = Rect(0, 0, 29, 39)
   expect keeps_rules(tiny, windows, [hidden, hidden, :shown(tiny)])
+}
+
+test "the check refuses a bare screen, and a later window in place of an equal earlier one" {
+  expect keeps_rules(screen, windows, [:shown(screen), hidden, hidden])
+  expect not keeps_rules(screen, windows, [hidden, :shown(screen), hidden])
+  expect not keeps_rules(screen, windows, [hidden, hidden, hidden])
+}
+
+test "a window only has no room if the search ruled it out" {
+  (ruled_out, reason) = each(([Size(1)], Reason.no_room), ([Size(2)], Reason.not_found))
+  expect Layout(screen, windows, ruled_out, :window(0)).places
+    == [:shown(screen), :minimized(reason), :minimized(:outranked)]
 }

@@ -2,6 +2,7 @@
 // with the search.
 import ./desktop { Window }
 import ./geometry { Rect }
+import ./layout { Reason }
 
 data Region { rect: Rect, windows: List<Window> }
 
@@ -56,7 +57,7 @@ pub fn can_all_fit(area: Rect, windows: [Window]) -> Bool {
 // Says for each window whether it should be visible. It goes through every set of windows, with
 // those that have the higher ranks first, and takes the first that respects the priorities and
 // fits.
-pub fn visible(area: Rect, windows: [Window]) -> List<Bool> {
+fn visible(area: Rect, windows: [Window]) -> List<Bool> {
   ranked = List
     .filled_by(windows.size, index => index)
     .filter(index => can_all_fit(area, [windows[index]]))
@@ -74,6 +75,21 @@ pub fn visible(area: Rect, windows: [Window]) -> List<Bool> {
   }
 
   List.filled(windows.size, false)
+}
+
+// Says for each window why it should be minimized, or none if it should be visible.
+pub fn reasons(area: Rect, windows: [Window]) -> List<Reason?> {
+  flags = visible(area, windows)
+  left_out = flagged(windows, flags.map(flag => not flag)).filter(each => can_all_fit(area, [each]))
+  List.filled_by(windows.size, index => {
+    if flags[index] { return none }
+    if not can_all_fit(area, [windows[index]]) { return :too_large }
+    if left_out.any(other => other.priority > windows[index].priority) {
+      :outranked
+    } else {
+      :no_room
+    }
+  })
 }
 
 fn flagged(windows: [Window], flags: [Bool]) -> List<Window> {

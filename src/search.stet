@@ -4,7 +4,7 @@ import ./desktop { Window }
 import ./effort { Effort }
 import ./exhaustive
 import ./geometry { Rect }
-import ./layout { Layout, Reason }
+import ./layout { Layout }
 import ./placement
 import ./scene { Scene }
 import ./sketch
@@ -116,8 +116,9 @@ fn head_start(area: Rect, windows: [Window], ranked: [Size], steps: Size) -> Cho
 }
 
 // Keeps every candidate if it can. Otherwise it keeps them one at a time, and once one has found
-// no room, only tries the others of the same priority. It sets the reason of each that it tries.
-fn choose(area: Rect, windows: [Window], edit reasons: [Reason]) -> Choice? {
+// no room, only tries the others of the same priority. It adds to `ruled_out` those that it
+// shows there's no room for.
+fn choose(area: Rect, windows: [Window], edit ruled_out: List<Size>) -> Choice? {
   var waiting = candidates(area, windows), effort = Effort(fitting_steps)
   if waiting.is_empty() { return none }
   everything = Scene(area, windows, waiting)
@@ -136,8 +137,8 @@ fn choose(area: Rect, windows: [Window], edit reasons: [Reason]) -> Choice? {
         choice = larger
         continue
       }
-      :no_room => reasons[index] = :no_room
-      :gave_up => reasons[index] = :not_found
+      :no_room => ruled_out.push(index)
+      :gave_up => {}
     }
 
     waiting.retain(other => windows[other].priority == windows[index].priority)
@@ -149,12 +150,11 @@ fn choose(area: Rect, windows: [Window], edit reasons: [Reason]) -> Choice? {
 pub fn arrange(area: Rect, windows: [Window]) -> Layout {
   claim result.area == area and result.windows == windows
 
-  var reasons =
-    windows.map(window => if window.fits_in(area) { Reason.outranked } else { :too_large })
-  tiling = choose(area, windows, edit reasons).map(choice => {
+  var ruled_out = List<Size>()
+  tiling = choose(area, windows, edit ruled_out).map(choice => {
     tree = anneal.least_disturbing(choice.scene, choice.tree)
     placement.tiling(choice.scene, tree) else panic("a tree that was found has to fit")
   })
 
-  Layout(area, windows, reasons, tiling)
+  Layout(area, windows, ruled_out, tiling)
 }

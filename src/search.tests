@@ -1,5 +1,5 @@
 import random
-import ./layout { Place }
+import ./layout { Place, Reason }
 import ./model
 import ./samples { corner, pinwheel, random_tiles, tight, window }
 
@@ -94,9 +94,11 @@ test "a hole can be filled past a window that has no room, but only in a tie wit
 }
 
 fn expect_as_model(area: Rect, windows: [Window]) {
-  found = arrange(area, windows).places
-  expect found.map(place => place is :shown(_)) == model.visible(area, windows)
-  expect not found.has(:minimized(:not_found))
+  reasons = arrange(area, windows).places.map(place => {
+    if place is :minimized(reason) { some(reason) } else { none }
+  })
+
+  expect reasons == model.reasons(area, windows)
 }
 
 fn check_against_model(edit rng: random.Rng) {
@@ -174,7 +176,8 @@ test "twenty windows are all kept with some room to spare" {
 test "a window too many is the only one to go, even if the rows have to be found again" {
   area = Rect(0, 0, 1920, 1080)
   windows = scrambled_tiles(area, 10, 100, u64(each(0..40))) + [tight(Rect(5, 5, 50, 50), -1)]
-  var reasons = List.filled(11, Reason.outranked)
-  choice = choose(area, windows, edit reasons) else panic("the first window fits")
+  var ruled_out = List<Size>()
+  choice = choose(area, windows, edit ruled_out) else panic("the first window fits")
   expect choice.scene.members().sorted() == List.filled_by(10, index => Size(index))
+  expect ruled_out == [10]
 }
