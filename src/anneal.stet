@@ -106,6 +106,8 @@ pub fn with_pane(scene: Scene, others: Tree, pane: Size, edit effort: Effort) ->
 
 // Tries to shrink a tree until it fits. `ordered` has to keep the panes' order.
 pub fn squeeze(scene: Scene, ordered: Tree, edit effort: Effort) -> Outcome {
+  claim result is not :impossible
+
   cost = overflow_of(scene, ordered) else panic("the first tree has to keep the order")
   var best = Scored { tree: ordered, cost }, rng = random.new(0)
   changes = changes_per_run(scene)

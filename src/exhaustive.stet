@@ -118,6 +118,8 @@ fn Draft.next_drafts(
   enough: Int,
   edit effort: Effort,
 ) -> List<Draft>? {
+  claim (result is none) == (Effort.spend returned false)
+
   if not effort.spend(1 << pane_count(open.group)) { return none }
   var drafts = List<Draft>()
 
@@ -139,6 +141,8 @@ fn Draft.next_drafts(
 }
 
 fn Draft.complete(self, scene: Scene, bounds: Bounds, edit effort: Effort) -> Outcome {
+  claim (result is :gave_up) == (Effort.spend returned false)
+
   // Splitting the group with the fewest choices finds a dead end before it can be multiplied by
   // the choices of the others.
   var fewest: List<Draft>? = none
@@ -166,11 +170,18 @@ fn search(scene: Scene, allows_holes: Bool, edit effort: Effort) -> Outcome {
 
 // Each pane has to fit the screen alone.
 pub fn find_fit(scene: Scene, edit effort: Effort) -> Outcome {
+  // A search that was cut short gives up, and nothing else does but one that's too large to begin.
+  claim (result is :gave_up) == (scene.panes.size > max_panes or Effort.spend returned false)
+
   search(scene, allows_holes: false, edit effort)
 }
 
 // Panes that don't fit by themselves may fit along with others, which fill the holes that their
 // order leaves. If this is true, they don't even fit with holes, so no others can help.
 pub fn is_hopeless(scene: Scene, edit effort: Effort) -> Bool {
+  claim if result {
+    scene.panes.size <= max_panes and not Effort.spend returned false
+  }
+
   search(scene, allows_holes: true, edit effort) is :impossible
 }

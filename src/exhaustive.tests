@@ -1,6 +1,6 @@
 import random
 import ./geometry { Rect }
-import ./samples { pinwheel, random_tiles, scene_of, tight, window }
+import ./samples { corner, pinwheel, random_tiles, scene_of, tight, window }
 
 const screen = Rect(0, 0, 100, 100)
 
@@ -26,4 +26,17 @@ test "a pinwheel doesn't fit, but is only hopeless if nothing could fill its cor
 
   windows[4].min_height = 2
   expect is_hopeless(scene_of(area, windows), edit effort)
+}
+
+test "wherever the steps run out, it gives up, and doesn't call a scene impossible or hopeless" {
+  scene = scene_of(Rect(0, 0, 4, 3), (pinwheel[..] + [corner]).map(tile => tight(tile)))
+  var outcomes = List<Outcome>()
+  for steps in 700..4000 by 20 {
+    var effort = Effort(steps), more_effort = Effort(steps)
+    outcomes.push(find_fit(scene, edit effort))
+    expect not is_hopeless(scene, edit more_effort)
+  }
+
+  expect outcomes.first() is some(:gave_up) and outcomes.last() is some(:found(_))
+  expect not outcomes.has(:impossible)
 }

@@ -25,6 +25,10 @@ fn guess_fit(scene: Scene) -> Tree? {
 
 // Tries the cheap ways first. `grown` is a tree that keeps the order, and may nearly fit.
 fn find_fit(scene: Scene, grown: Tree?, edit effort: Effort) -> Outcome {
+  claim if result is :impossible {
+    scene.is_plainly_overfull() or exhaustive.find_fit returned :impossible
+  }
+
   if scene.is_plainly_overfull() { return :impossible }
   if guess_fit(scene) is some(tree) { return :found(tree) }
   if grown is some(tree) and placement.place(scene, tree) is not none { return :found(tree) }
@@ -59,6 +63,11 @@ fn fit_with_fillers(
   grown: Tree?,
   edit effort: Effort,
 ) -> Attempt {
+  // There's only no room if each set of windows that it tried was shown not to fit.
+  claim if result is :no_room {
+    find_fit called and every find_fit(_, _, _) returned outcome { outcome is :impossible }
+  }
+
   match find_fit(scene, grown, edit effort) {
     :found(tree) => return :fits(Choice { scene, tree })
     :gave_up => return :gave_up
@@ -90,6 +99,10 @@ fn add_window(
   later: [Size],
   edit effort: Effort,
 ) -> Attempt {
+  claim if result is :no_room {
+    find_fit called and every find_fit(_, _, _) returned outcome { outcome is :impossible }
+  }
+
   last = choice
     else return fit_with_fillers(Scene(area, windows, [index]), windows, later, none, edit effort)
 
@@ -118,15 +131,19 @@ fn head_start(area: Rect, windows: [Window], ranked: [Size], steps: Size) -> Cho
 // Keeps every candidate if it can. Otherwise it keeps them one at a time, and once one has found
 // no room, only tries the others of the same priority. It adds to `ruled_out` those that it
 // shows there's no room for.
-fn choose(area: Rect, windows: [Window], edit ruled_out: List<Size>) -> Choice? {
-  var waiting = candidates(area, windows), effort = Effort(fitting_steps)
+fn choose(area: Rect, windows: [Window], steps: Size, edit ruled_out: List<Size>) -> Choice? {
+  claim every index in ruled_out {
+    (old ruled_out).has(index) or add_window(index: index) returned :no_room
+  }
+
+  var waiting = candidates(area, windows), effort = Effort(steps)
   if waiting.is_empty() { return none }
   everything = Scene(area, windows, waiting)
   if find_fit(everything, none, edit effort) is :found(tree) {
     return Choice { scene: everything, tree }
   }
 
-  var choice = head_start(area, windows, waiting, fitting_steps / 200)
+  var choice = head_start(area, windows, waiting, steps / 200)
   waiting.remove_range(0, choice?.scene.panes.size else 0)
   while not waiting.is_empty() {
     index = waiting.remove(0)
@@ -147,11 +164,16 @@ fn choose(area: Rect, windows: [Window], edit ruled_out: List<Size>) -> Choice? 
   choice
 }
 
-pub fn arrange(area: Rect, windows: [Window]) -> Layout {
+pub fn arrange(area: Rect, windows: [Window], steps: Size = fitting_steps) -> Layout {
   claim result.area == area and result.windows == windows
 
+  // A window is only said to have no room if the search for it came to that answer.
+  claim every index in 0..windows.size {
+    if result.places[index] is :minimized(:no_room) { add_window(index: index) returned :no_room }
+  }
+
   var ruled_out = List<Size>()
-  tiling = choose(area, windows, edit ruled_out).map(choice => {
+  tiling = choose(area, windows, steps, edit ruled_out).map(choice => {
     tree = anneal.least_disturbing(choice.scene, choice.tree)
     placement.tiling(choice.scene, tree) else panic("a tree that was found has to fit")
   })

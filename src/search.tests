@@ -70,9 +70,9 @@ test "windows that only fit as staggered rows are all kept" {
 
 const small_screen = Rect(0, 0, 4, 3)
 
-fn minimized(area: Rect, windows: [Window]) -> List<(Int, Reason)> {
+fn minimized(area: Rect, windows: [Window], steps: Size = fitting_steps) -> List<(Int, Reason)> {
   var found = List<(Int, Reason)>()
-  for index, place in arrange(area, windows).places {
+  for index, place in arrange(area, windows, steps).places {
     if place is :minimized(reason) { found.push((index, reason)) }
   }
 
@@ -177,7 +177,62 @@ test "a window too many is the only one to go, even if the rows have to be found
   area = Rect(0, 0, 1920, 1080)
   windows = scrambled_tiles(area, 10, 100, u64(each(0..40))) + [tight(Rect(5, 5, 50, 50), -1)]
   var ruled_out = List<Size>()
-  choice = choose(area, windows, edit ruled_out) else panic("the first window fits")
+  choice = choose(area, windows, fitting_steps, edit ruled_out) else panic("the first window fits")
   expect choice.scene.members().sorted() == List.filled_by(10, index => Size(index))
   expect ruled_out == [10]
+}
+
+test "a search that gives up says so, and outranks the lower priorities all the same" {
+  // Only four of the five fit, though there are pixels enough for six.
+  windows = List.filled(5, window(screen, 40, 40, 1)) + [window(screen)]
+  expect minimized(screen, windows) == [(4, :no_room), (5, :outranked)]
+  expect minimized(screen, windows, steps: 100) == [(4, :not_found), (5, :outranked)]
+}
+
+test "past 14 windows, a miss is only sure if the sizes alone show it" {
+  area = Rect(0, 0, 140, 20)
+  expect minimized(area, List.filled(15, window(area, 10, 11)), steps: 10_000_000)
+    == [(14, :not_found)]
+  expect minimized(area, List.filled(15, window(area, 10, 20)), steps: 10_000_000)
+    == [(14, :no_room)]
+}
+
+// Runs out of effort at many different points. Returns how many of the runs were left unsure.
+fn count_unsure(area: Rect, windows: [Window]) -> Int {
+  var unsure = 0, steps = 1
+  while steps < 1_000_000 {
+    var ruled_out = List<Size>()
+    choice = choose(area, windows, steps, edit ruled_out) else panic("the first window fits")
+    first_miss =
+      candidates(area, windows).first_where(index => not choice.scene.members().has(index))
+    if first_miss is some(index) {
+      expect not ruled_out.has(index)
+      unsure += 1
+    }
+
+    steps += 1 + steps / 4
+  }
+
+  unsure
+}
+
+test "however little effort there is, windows that can all fit are never told there's no room" {
+  area = Rect(0, 0, 1920, 1080)
+  var unsure = 0
+  for seed in 0..12 {
+    unsure += count_unsure(area, scrambled_tiles(area, 7, 100, u64(seed)))
+  }
+
+  expect unsure > 0
+}
+
+test "a search that gives up on a filler doesn't say that there's no room" {
+  // The five have no fit by themselves, and with the corner they have one that takes a search.
+  windows = (pinwheel[..] + [corner]).map(tile => Window {
+    ..tight(tile),
+    frame: Rect(tile.x, 0, tile.width, 1),
+  })
+
+  expect minimized(small_screen, windows).is_empty()
+  expect count_unsure(small_screen, windows) > 0
 }
