@@ -1,9 +1,11 @@
 // Works out what happens on each screen of a desktop.
+part proofs/plan
+
 import ./desktop { Desktop, Screen, Window }
 import ./disturbance { Disturbance }
 import ./geometry { Rect }
 import ./layout { Layout, Place }
-import ./legacy { Legacy, WindowRecord }
+import ./legacy { Assignment, Legacy, WindowRecord }
 import ./search
 
 // `grid` has a cell for each of the layout's windows, which are in the order of the input.
@@ -17,17 +19,61 @@ pub fn ScreenPlan.grid_disturbance(self) -> Disturbance {
   disturbance.measure(@splits.area, @splits.windows, @grid.map(cell => Place.shown(cell)))
 }
 
+// A record has its window's frame, and the attached screen that the window names, if there's one.
+spec fn describes(record: WindowRecord, window: Window, screens: [Screen]) -> Bool {
+  record.frame == window.frame and match record.screen {
+    some(index) => index < screens.size and window.screen == screens[index].name
+    none => every screen in screens { window.screen != screen.name }
+  }
+}
+
 fn record_for(window: Window, screens: [Screen]) -> WindowRecord {
+  claim describes(result, window, screens)
+
   WindowRecord {
     frame: window.frame,
     screen: screens.find_where(screen => window.screen == screen.name),
   }
 }
 
+// The items whose assignment is to one screen, in their order.
+spec fn sent_to<T: Exact>(screen: Int, items: [T], assignments: [Assignment]) -> [T] {
+  last = assignments.last() else return []
+  at = assignments.size - 1
+  earlier = sent_to(screen, items, assignments[..at])
+  if last.screen == screen and at < items.size { earlier + [items[at]] } else { earlier }
+}
+
 pub fn for_desktop(desktop: Desktop) -> List<ScreenPlan> {
   // Each screen gets a layout of its own usable area.
   claim result.size == desktop.screens.size
-  claim every index, screen in desktop.screens { result[index].splits.area == screen.usable }
+  claim every index, screen in desktop.screens {
+    result[index].splits.area == screen.usable and result[index].name == screen.name
+  }
+
+  // The C module is asked once, about this desktop.
+  claim Legacy.assign_and_tile.calls.size == 1
+  claim before Legacy.assign_and_tile(screens, records) {
+    screens == desktop.screens.map(screen => screen.usable)
+      and records.size == desktop.windows.size
+      and every index, record in records {
+        describes(record, desktop.windows[index], desktop.screens)
+      }
+  }
+
+  // Each screen has just the windows that the C module sent there, with the cells that it gave
+  // them.
+  claim any Legacy.assign_and_tile(_, _) returned assignments {
+    every screen, plan in result {
+      plan.splits.windows == sent_to(screen, desktop.windows, assignments)
+        and plan.grid == sent_to(screen, assignments.map(each => each.cell), assignments)
+    }
+  }
+
+  // No window is lost, repeated or made up.
+  claim every window: Window {
+    result.sum(plan => plan.splits.windows.count_of(window)) == desktop.windows.count_of(window)
+  }
 
   assignments = Legacy.assign_and_tile(
     desktop.screens.map(screen => screen.usable),
@@ -38,6 +84,10 @@ pub fn for_desktop(desktop: Desktop) -> List<ScreenPlan> {
   for screen_index, screen in desktop.screens {
     var windows = List<Window>(), grid = List<Rect>()
     for index, assignment in assignments {
+      invariant windows == sent_to(screen_index, desktop.windows, assignments[..index])
+      invariant grid
+        == sent_to(screen_index, assignments.map(each => each.cell), assignments[..index])
+
       if assignment.screen != screen_index { continue }
       windows.push(desktop.windows[index])
       grid.push(assignment.cell)
@@ -48,6 +98,12 @@ pub fn for_desktop(desktop: Desktop) -> List<ScreenPlan> {
       splits: search.arrange(screen.usable, windows),
       grid,
     })
+  }
+
+  prove every window: Window {
+    plans.sum(plan => plan.splits.windows.count_of(window)) == desktop.windows.count_of(window)
+  } by {
+    none_is_lost(window, plans, desktop.windows, assignments)
   }
 
   plans

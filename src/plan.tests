@@ -52,3 +52,11 @@ test "the widest desktop and the smallest windows don't overflow" {
   expect plans[0].splits_disturbance().minimized == 0
   expect plans[0].grid_disturbance().minimized == 0
 }
+
+test "each screen gets its own windows and their cells, in the order of the input" {
+  notes = Window { name: "notes", frame: Rect(250, 0, 90, 90), screen: "gone" }
+  plans = for_desktop(Desktop { screens: [laptop, desk], windows: [notes, mail, code] })
+  expect names(plans) == [["mail"], ["notes", "code"]]
+  expect plans.map(plan => plan.grid)
+    == [[laptop.usable], [Rect(100, 0, 100, 100), Rect(200, 0, 100, 100)]]
+}
