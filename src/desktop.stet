@@ -42,16 +42,45 @@ pub Problem is Shown {
 }
 
 fn first_repeat(names: [Text]) -> Text? {
+  claim match result {
+    some(name) => names.count_of(name) > 1
+    none => every i in 0..names.size, j in 0..i { names[i] != names[j] }
+  }
+
   var seen = Set<Text>()
-  for name in names {
-    if seen.has(name) { return name }
+  for at, name in names {
+    invariant every earlier in seen { names[..at].has(earlier) }
+
+    if seen.has(name) {
+      prove names[..at].count_of(name) > 0 and names[at..].count_of(name) > 0
+      return name
+    }
+
     seen.add(name)
   }
 
   none
 }
 
+spec fn are_apart(a: Rect, b: Rect) -> Bool {
+  a.x + a.width <= b.x or b.x + b.width <= a.x or a.y + a.height <= b.y or b.y + b.height <= a.y
+}
+
 pub fn parse(input: [u8]) -> Desktop {
+  // A name in the output stands for one window or one screen, and no pixel is on two screens.
+  claim if succeeds {
+    every i in 0..result.windows.size, j in 0..i {
+      result.windows[i].name != result.windows[j].name
+    }
+  }
+
+  claim if succeeds {
+    result.screens.size > 0 and every i in 0..result.screens.size, j in 0..i {
+      result.screens[i].name != result.screens[j].name
+        and are_apart(result.screens[i].usable, result.screens[j].usable)
+    }
+  }
+
   desktop = json.decode_strict<Desktop>(input)
   if desktop.screens.is_empty() { fail Problem.no_screens }
   if first_repeat(desktop.screens.map(screen => screen.name)) is some(name) {

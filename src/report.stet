@@ -4,7 +4,7 @@ import printf
 import unicode
 import ./disturbance { Disturbance }
 import ./geometry { Rect }
-import ./layout { Reason }
+import ./layout { Layout, Reason }
 import ./plan { ScreenPlan }
 
 // A name must not be able to control the terminal. Tables clean their own cells.
@@ -60,10 +60,39 @@ data LayoutReport {
 data ScreenReport { name: Text, usable: Rect, splits: LayoutReport, grid: LayoutReport }
 data Report is Json { screens: List<ScreenReport> }
 
+// The first `count` windows of a layout, as the report should list them.
+spec fn shown_among(count: Int, layout: Layout) -> [(Text, Rect)] {
+  if not (0 < count <= layout.windows.size) { return [] }
+  earlier = shown_among(count - 1, layout)
+  :shown(frame) = layout.places[count - 1] else return earlier
+  earlier + [(layout.windows[count - 1].name, frame)]
+}
+
+spec fn minimized_among(count: Int, layout: Layout) -> [(Text, Reason)] {
+  if not (0 < count <= layout.windows.size) { return [] }
+  earlier = minimized_among(count - 1, layout)
+  :minimized(reason) = layout.places[count - 1] else return earlier
+  earlier + [(layout.windows[count - 1].name, reason)]
+}
+
 fn screen_report(plan: ScreenPlan) -> ScreenReport {
+  claim result.name == plan.name and result.usable == plan.splits.area
+
+  // Each window is listed once, with its own rectangle or its own reason.
+  claim result.splits.shown.map(each => (each.name, each.frame))
+    == shown_among(plan.splits.windows.size, plan.splits)
+  claim result.splits.minimized.map(each => (each.name, each.reason))
+    == minimized_among(plan.splits.windows.size, plan.splits)
+  claim result.splits.shown.size + result.splits.minimized.size == plan.splits.windows.size
+
   var splits = LayoutReport { disturbance: plan.splits_disturbance() }
   var grid = LayoutReport { disturbance: plan.grid_disturbance() }
   for index, window in plan.splits.windows {
+    invariant splits.shown.map(each => (each.name, each.frame)) == shown_among(index, plan.splits)
+    invariant splits.minimized.map(each => (each.name, each.reason))
+      == minimized_among(index, plan.splits)
+    invariant splits.shown.size + splits.minimized.size == index
+
     grid.shown.push(ShownWindow { name: window.name, frame: plan.grid[index] })
     match plan.splits.places[index] {
       :shown(frame) => splits.shown.push(ShownWindow { name: window.name, frame })
