@@ -1,9 +1,11 @@
 // These tests run the real main, and the real C module, on a simulated machine.
 import json
-import server/scenarios { CommandResult, run_command }
+import server/scenarios { CommandResult, run_command, start_command }
 
 const undocked: [u8] = embed "../examples/undocked.json"
 const undocked_report: [u8] = embed "../examples/undocked.txt"
+const three_screens: [u8] = embed "../examples/three_screens.json"
+const three_screens_report: [u8] = embed "../examples/three_screens.txt"
 
 fn with_tool(scene: fn()) {
   scenarios.run(main, autostart: false, files: [("in", undocked.utf8_lossy())], scene)
@@ -13,6 +15,36 @@ test "three monitors' windows come to the one that's left" with scenarios {
   with_tool(() => {
     expect run_command("in") == CommandResult { stdout: undocked_report.utf8_lossy() }
     expect run_command("", input: undocked) == run_command("in")
+  })
+}
+
+test "each screen has its own table and notices, in the order of the input" with scenarios {
+  with_tool(() => {
+    expect run_command("", input: three_screens)
+      == CommandResult { stdout: three_screens_report.utf8_lossy() }
+  })
+}
+
+test "output that can't be written exits with 3, and says why" with scenarios {
+  with_tool(() => {
+    tool = start_command(each("", "--json"))
+    tool.close_output()
+    tool.type_bytes(undocked)
+    tool.close_input()
+    expect tool.wait_for_exit(10s) == 3
+    expect tool.stderr() == "retile: the output is incomplete: \"standard output\": it's closed\n"
+  })
+}
+
+test "a refusal names the screens or the windows at fault" with scenarios {
+  with_tool(() => {
+    (good, bad, message) = each(
+      (`"name": "desk"`, `"name": "laptop"`, "two screens are named laptop"),
+      (`"name": "chat"`, `"name": "mail"`, "two windows are named mail"),
+      (`"y": -2000`, `"y": -599`, "the screens laptop and projector overlap"),
+    )
+    expect run_command("", input: three_screens.replace(good, bad))
+      == CommandResult { exit_code: 2, stderr: "retile: {message}\n" }
   })
 }
 

@@ -1,5 +1,6 @@
 import ./desktop { Desktop, Screen, Window }
 import ./plan
+import ./search
 
 const area = Rect(0, 0, 9, 9)
 
@@ -18,4 +19,18 @@ test "a name can't control the terminal" {
 
   expect not text.has(0x1b)
   expect text.ends_with("Minimized a\u{fffd}[2J: its minimum size is larger than the screen.\n")
+}
+
+test "a search that gave up is reported in both forms" {
+  windows =
+    ["a", "b", "c", "d", "e"].map(name => Window { name, frame: area, min_width: 4, min_height: 4 })
+  plans = [
+    ScreenPlan {
+      name: "lid",
+      splits: search.arrange(area, windows, steps: 100),
+      grid: List.filled(5, area),
+    },
+  ]
+  expect as_text(plans).ends_with("\n\nMinimized e: the search gave up before it found room.\n")
+  expect as_json(plans).contains(`"minimized":[{"name":"e","reason":"not_found"}]`)
 }

@@ -14,3 +14,10 @@ code=0
 "$PROGRAM" missing 2> err || code=$?
 test "$code" = 2
 grep -q 'no such file or folder' err
+
+if test -e /dev/full; then
+  code=0
+  "$PROGRAM" in > /dev/full 2> err || code=$?
+  test "$code" = 3
+  grep -q '^retile: the output is incomplete' err
+fi
