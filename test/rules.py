@@ -1,9 +1,12 @@
 #!/usr/bin/env python3
-"""Runs the built program on random desktops, small and large, and checks the rules in its JSON."""
+"""Runs the built program on random desktops, small and large, and checks what it prints."""
 import json
+import math
 import os
 import random
+import re
 import subprocess
+from fractions import Fraction
 
 
 def rect(x, y, width, height):
@@ -13,7 +16,15 @@ def rect(x, y, width, height):
 SCREENS = [
     {"name": "laptop", "usable": rect(0, 31, 1365, 737)},
     {"name": "desk", "usable": rect(1365, -200, 2560, 1440)},
+    {"name": "projector", "usable": rect(-1500, 600, 800, 600)},
 ]
+AXES = [("x", "width"), ("y", "height")]
+EXPLANATIONS = {
+    "too_large": "its minimum size is larger than the screen",
+    "no_room": "no splits fit it in with the windows kept before it",
+    "not_found": "the search gave up before it found room",
+    "outranked": "a window of higher priority was left out",
+}
 
 
 def random_window(rng, number, largest_minimum):
@@ -32,6 +43,54 @@ def is_left_of(a, b):
     return a["x"] + a["width"] <= b["x"]
 
 
+def fits(window, frame):
+    return window["min_width"] <= frame["width"] and window["min_height"] <= frame["height"]
+
+
+def home(window, screens):
+    """Its own screen, or else the one that it overlaps most, or else the nearest."""
+    def rank(screen):
+        a, b = window["frame"], screen["usable"]
+        shared = [min(a[at] + a[size], b[at] + b[size]) - max(a[at], b[at]) for at, size in AXES]
+        overlap = math.prod(max(length, 0) for length in shared)
+        distance = sum(max(-length, 0) for length in shared)
+        return screen["name"] != window["screen"], -overlap, distance
+
+    return min(screens, key=rank)
+
+
+def equal_grid(area, count):
+    columns = math.ceil(math.sqrt(count))
+    rows = [min(columns, count - first) for first in range(0, count, columns or 1)]
+    for row, cells in enumerate(rows):
+        top, bottom = (area["height"] * edge // len(rows) for edge in (row, row + 1))
+        for column in range(cells):
+            left, right = (area["width"] * edge // cells for edge in (column, column + 1))
+            yield rect(area["x"] + left, area["y"] + top, right - left, bottom - top)
+
+
+def check_disturbance(area, shown, reported):
+    """Works out README.md's measure. A reported percent is the nearest whole one."""
+    moved = resized = 0
+    for at, size in AXES if shown else []:
+        low = min(window["frame"][at] for window, _ in shown)
+        high = max(window["frame"][at] + window["frame"][size] for window, _ in shown)
+        for window, frame in shown:
+            edges = window["frame"][at], window["frame"][at] + window["frame"][size]
+            start, end = (round(Fraction(area[size] * (edge - low), high - low)) for edge in edges)
+            moved += abs(area[at] + (start + end) / 2 - frame[at] - frame[size] / 2) / area[size]
+            shorter, longer = sorted([max(end - start, 1), max(frame[size], 1)])
+            resized += longer / shorter - 1
+
+    sums = {"percent": moved + resized, "moved_percent": moved, "resized_percent": resized}
+    for field, total in sums.items():
+        assert abs(reported[field] - 100 * total / max(len(shown), 1)) < 0.500001, field
+    assert reported["below_minimum"] == sum(not fits(window, frame) for window, frame in shown)
+    assert reported["pairs_out_of_order"] == sum(
+        is_left_of(window["frame"], other["frame"]) and not is_left_of(frame, other_frame)
+        for window, frame in shown for other, other_frame in shown)
+
+
 def check_cover(area, frames):
     """Keeps each row of pixels as the bits of a number."""
     rows = [0] * area["height"]
@@ -45,46 +104,101 @@ def check_cover(area, frames):
     assert not frames or set(rows) == {(1 << area["width"]) - 1}, "a row isn't covered exactly"
 
 
-def check_screen(screen, report, windows):
-    area, splits, grid = screen["usable"], report["splits"], report["grid"]
-    shown = [(windows[each["name"]], each["frame"]) for each in splits["shown"]]
-    minimized = [windows[each["name"]] for each in splits["minimized"]]
-    check_cover(area, [frame for _, frame in shown])
-    check_cover(area, [each["frame"] for each in grid["shown"]])
+def check_reasons(area, shown, minimized):
+    missed = [window["priority"] for window, _ in minimized if fits(window, area)]
+    for window, reason in minimized:
+        if not fits(window, area):
+            assert reason == "too_large"
+            continue
+        assert shown and window["priority"] <= min(other["priority"] for other, _ in shown)
+        is_outranked = window["priority"] < max(missed)
+        assert reason in (["outranked"] if is_outranked else ["no_room", "not_found"])
 
+
+def check_screen(screen, report, windows):
+    """`windows` has those that belong on this screen, by name, in the order of the input."""
+    area, splits, grid = screen["usable"], report["splits"], report["grid"]
+    assert (report["name"], report["usable"]) == (screen["name"], area)
+    assert sorted(each["name"] for each in splits["shown"] + splits["minimized"]) == sorted(windows)
+
+    shown = [(windows[each["name"]], each["frame"]) for each in splits["shown"]]
+    minimized = [(windows[each["name"]], each["reason"]) for each in splits["minimized"]]
+    check_cover(area, [frame for _, frame in shown])
+    check_reasons(area, shown, minimized)
+    check_disturbance(area, shown, splits["disturbance"])
+    assert splits["disturbance"]["minimized"] == len(minimized)
     for window, frame in shown:
-        assert frame["width"] >= window["min_width"] and frame["height"] >= window["min_height"]
+        assert fits(window, frame)
         for other, other_frame in shown:
             assert is_left_of(frame, other_frame) or not is_left_of(window["frame"], other["frame"])
-    for window in minimized:
-        if window["min_width"] <= area["width"] and window["min_height"] <= area["height"]:
-            assert shown and window["priority"] <= min(other["priority"] for other, _ in shown)
 
-    names = sorted(each["name"] for each in splits["shown"] + splits["minimized"])
-    assert names == sorted(each["name"] for each in grid["shown"])
-    assert all(windows[name]["screen"] in (screen["name"], "unplugged") for name in names)
-    return names
+    cells = list(zip(windows.values(), equal_grid(area, len(windows)), strict=True))
+    assert grid["shown"] == [{"name": window["name"], "frame": cell} for window, cell in cells]
+    assert not grid["minimized"] and grid["disturbance"]["minimized"] == 0
+    check_cover(area, [each["frame"] for each in grid["shown"]])
+    check_disturbance(area, cells, grid["disturbance"])
 
 
-def check(seed, screens, count, largest_minimum):
-    print(f"seed {seed}: {count} windows on {len(screens)} screens", flush=True)
-    rng = random.Random(seed)
-    windows = [random_window(rng, number, largest_minimum) for number in range(count)]
+def table_rows(report):
+    """Yields the cells of each line that the table should have for one screen of the JSON."""
+    text = "{width}x{height} at {x},{y}".format_map
+    splits, grid = report["splits"], report["grid"]
+    heading = f"Screen {report['name']}, {text(report['usable'])}"
+    if not grid["shown"]:
+        yield [f"{heading}: no windows"]
+        return
+
+    yield [heading]
+    yield ["window", "splits", "old grid"]
+    places = {each["name"]: text(each["frame"]) for each in splits["shown"]}
+    for each in grid["shown"]:
+        yield [each["name"], places.get(each["name"], "minimized"), text(each["frame"])]
+    for label, value in [
+        ("disturbance", "{percent}%"),
+        ("from moving", "{moved_percent}%"),
+        ("from resizing", "{resized_percent}%"),
+        ("pairs out of order", "{pairs_out_of_order}"),
+        ("below minimum size", "{below_minimum}"),
+        ("minimized", "{minimized}"),
+    ]:
+        yield [label] + [value.format_map(layout["disturbance"]) for layout in (splits, grid)]
+    for each in splits["minimized"]:
+        yield [f"Minimized {each['name']}: {EXPLANATIONS[each['reason']]}."]
+
+
+def check(screens, windows):
+    """Returns the reasons that were given."""
     desktop = json.dumps({"screens": screens, "windows": windows}).encode()
     output = subprocess.check_output([os.environ["PROGRAM"], "--json"], input=desktop)
+    reports = json.loads(output)["screens"]
+    for screen, report in zip(screens, reports, strict=True):
+        own = {each["name"]: each for each in windows if home(each, screens) is screen}
+        check_screen(screen, report, own)
 
-    attached = [screen["name"] for screen in screens]
-    by_name = {
-        each["name"]: each if each["screen"] in attached else {**each, "screen": "unplugged"}
-        for each in windows
-    }
-    names = []
-    for screen, report in zip(screens, json.loads(output)["screens"], strict=True):
-        names += check_screen(screen, report, by_name)
-    assert sorted(names) == sorted(by_name)
+    # This is a second run, so it also shows that the same input gives the same layout.
+    table = subprocess.check_output([os.environ["PROGRAM"]], input=desktop).decode()
+    rows = [re.split("  +", line.strip()) for line in table.splitlines() if line]
+    assert rows == [row for report in reports for row in table_rows(report)]
+    return [each["reason"] for report in reports for each in report["splits"]["minimized"]]
 
 
+def check_random(seed, screens, count, largest_minimum):
+    print(f"seed {seed}: {count} windows on {len(screens)} screens", flush=True)
+    rng = random.Random(seed)
+    return check(screens, [random_window(rng, number, largest_minimum) for number in range(count)])
+
+
+reasons = []
 for count in range(24):
-    check(count, SCREENS[: 1 + count % 2], count, 800)
-check(100, SCREENS[:1], 100, 400)
-check(101, SCREENS, 3000, 20)
+    reasons += check_random(count, SCREENS[: 1 + count % 2], count, 800)
+for count in range(24):
+    reasons += check_random(200 + count, SCREENS, count, 800)
+reasons += check_random(100, SCREENS[:1], 100, 400)
+reasons += check_random(101, SCREENS[:2], 3000, 20)
+assert set(reasons) == set(EXPLANATIONS)
+
+# Only 14 of these fit, in one row. To be sure of that takes more than the search can do.
+laptop = SCREENS[0]
+heap = {"frame": laptop["usable"], "screen": "laptop", "min_width": 97, "min_height": 400}
+windows = [{**heap, "name": f"window {number}", "priority": 0} for number in range(15)]
+assert check([laptop], windows) == ["not_found"]
