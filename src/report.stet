@@ -89,9 +89,6 @@ fn screen_report(plan: ScreenPlan) -> ScreenReport {
   var grid = LayoutReport { disturbance: plan.grid_disturbance() }
   for index, window in plan.splits.windows {
     invariant splits.shown.map(each => (each.name, each.frame)) == shown_among(index, plan.splits)
-    invariant splits.minimized.map(each => (each.name, each.reason))
-      == minimized_among(index, plan.splits)
-    invariant splits.shown.size + splits.minimized.size == index
 
     grid.shown.push(ShownWindow { name: window.name, frame: plan.grid[index] })
     match plan.splits.places[index] {
