@@ -1,7 +1,7 @@
 import random
 import ./layout { Place, Reason }
 import ./model
-import ./samples { corner, pinwheel, random_tiles, tight, window }
+import ./samples { corner, pinwheel, random_tiles, scene_of, tight, window }
 
 const screen = Rect(0, 0, 100, 100)
 
@@ -91,6 +91,18 @@ test "a hole can be filled past a window that has no room, but only in a tie wit
   expect minimized(small_screen, six + [tight(corner, 1)]) == [(5, :no_room)]
   expect minimized(small_screen, six + [tight(corner, 0)])
     == [(4, :no_room), (5, :outranked), (6, :outranked)]
+}
+
+test "two holes take two fillers, and neither can go ahead of a higher priority" {
+  area = Rect(0, 0, 8, 3)
+  tiles = pinwheel[..] + pinwheel.map(tile => Rect { ..tile, x: tile.x + 4 })
+  ten = tiles.map(tile => tight(tile, 2))
+  (first, second) = (tight(corner, 1), tight(Rect { ..corner, x: 7 }, 0))
+  expect minimized(area, ten + [first, tight(area, 0), second]) == [(11, :no_room)]
+
+  // Window 9 needs both fillers. Window 8 needs the first, which can't be shown without 9.
+  expect minimized(area, ten + [tight(area, 1), first, second])
+    == [(8, :no_room), (9, :no_room), (10, :outranked), (11, :outranked), (12, :outranked)]
 }
 
 fn expect_as_model(area: Rect, windows: [Window]) {
@@ -227,12 +239,21 @@ test "however little effort there is, windows that can all fit are never told th
 }
 
 test "a search that gives up on a filler doesn't say that there's no room" {
-  // The five have no fit by themselves, and with the corner they have one that takes a search.
-  windows = (pinwheel[..] + [corner]).map(tile => Window {
-    ..tight(tile),
-    frame: Rect(tile.x, 0, tile.width, 1),
+  // With the frames in one row, the quick guesses can't find the rows again.
+  windows = (pinwheel[..] + [corner]).map(tile => {
+    Window { ..tight(tile), frame: Rect(tile.x, 0, tile.width, 1) }
   })
 
   expect minimized(small_screen, windows).is_empty()
   expect count_unsure(small_screen, windows) > 0
+
+  five = scene_of(small_screen, windows[..5])
+  var attempts = List<Attempt>()
+  for steps in 0..12_000 by 100 {
+    var effort = Effort(steps)
+    attempts.push(fit_with_fillers(five, windows, [5], none, edit effort))
+  }
+
+  expect attempts.first() is some(:gave_up) and attempts.last() is some(:fits(_))
+  expect not attempts.any(attempt => attempt is :no_room)
 }
