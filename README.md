@@ -59,17 +59,29 @@ With `--json`, each of `screens` has its `name` and `usable`, and two layouts, `
 
 ## How far it searches
 
-For up to 14 windows on a screen, it tries to rule out every nested split before it minimizes one. For more, it uses quick guesses and simulated annealing, which can miss a tight fit. Either way it has a fixed allowance of work, and says `not_found` if that wasn't enough to be sure. On crowded random screens, that happened to none of 120 with 10 windows, to 5 of 120 with 14, and to most with 20.
+For up to 14 windows on a screen, it tries to rule out every nested split before it minimizes one. For more, it uses quick guesses and simulated annealing, which can miss a tight fit. Either way it has a fixed allowance of work, and says `not_found` if that wasn't enough to be sure. On crowded random screens, that's rare with up to 14 windows, and common with 20.
 
 Annealing then picks among the splits that fit, so the result isn't always the least disturbing one possible. The same input always gives the same layout. Ten windows take about a tenth of a second, and a hundred that can't all fit take about three seconds.
 
 ## What's proved, checked and tested
 
-**Proved** of the splits layout: if a screen shows any window, each pixel of its usable area is in exactly one window, and no window reaches outside it. Each window that's handed to a screen's layout is either shown or minimized.
+**Proved:**
+- If a screen's splits show any window, each pixel of its usable area is in exactly one window, and no window reaches outside it.
+- Each window that was read is in exactly one screen's plan, on the screen that the C module chose and with the cell that it gave. There it's either shown or minimized, and the JSON's `splits` is built with each one's own name and its own rectangle or reason.
+- `too_large` is given to just the windows that are too large for their screen. `outranked` is given to just the others that have a lower priority than one that's `no_room` or `not_found`.
+- A window only gets `no_room` if each search for a fit with it answered that there's none. A search that ran out of work, had over 14 windows or only guessed never gives that answer, unless a quick sum of the minimum sizes does.
+- Input that's accepted has a screen, no two screens or two windows with one name, and no screens that overlap.
 
-**Checked on every run,** with a proof that the check is sound and can't be skipped: no visible window is below its minimum size, a window that was left of another on the same screen still is, and none is minimized while one of lower priority shows there, unless it's too large for the screen. If the search ever broke one of these, the program would panic and print no layout.
+The proofs stop at the C module, whose answer is only checked on each call for its length and for naming attached screens. They also stop at the records that are handed to the JSON encoder, and say nothing of the table. They don't show that the program finishes without a panic.
+
+**Checked on every run,** with a proof that the check is sound and can't be skipped. If the search ever broke one of these, the program would panic and print no layout.
+- No visible window is below its minimum size.
+- A window that was left of another on the same screen still is.
+- No window is minimized while one of lower priority shows there, unless it's too large for the screen.
+- The first window of the highest priority is shown, of those that aren't too large. So a screen is only left bare if all of its windows are.
 
 **Only tested:**
-- That windows are minimized only when they have to be, and for the reason given. Up to six windows are compared with a search of every pixel, and 10 and 20 with sets that are known to fit.
-- That the disturbance is low and measured correctly. Four windows are compared with every possible tree, and a screen that's already in nested splits stays as it is.
-- The C module, that its assignment is kept with no window lost, reading the input and printing. test/rules.py checks the built program's JSON pixel by pixel, with up to 3,000 windows.
+- That windows are minimized only when they have to be, and so that `no_room` is true. That takes in the exhaustive search, the quick sum, and trying later windows to fill holes. The windows and their reasons are compared with a search of every pixel, for up to six loose windows, and for full screens of up to nine with one too many. Larger sets are known to fit: 10 and 20 with their rows scrambled, and tiled screens of up to 40 with two too many.
+- That the disturbance is low. Four windows are compared with every possible tree, and a screen that's already in nested splits stays as it is.
+- The C module's assignment and grid, the measure of disturbance, and what's printed. test/rules.py works those out again for the built program, with up to three screens and 3,000 windows. It checks the JSON pixel by pixel, and the table against the JSON.
+- Reading the input, the messages and the exit codes.
