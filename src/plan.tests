@@ -60,3 +60,20 @@ test "each screen gets its own windows and their cells, in the order of the inpu
   expect plans.map(plan => plan.grid)
     == [[laptop.usable], [Rect(100, 0, 100, 100), Rect(200, 0, 100, 100)]]
 }
+
+test "seventeen windows that fit the old grid are all shown" {
+  set_time_limit(120s)
+  usable = Rect(0, 0, 1920, 1080)
+  windows = List.filled_by(17, index => {
+    Window {
+      name: "{index}",
+      frame: usable,
+      min_width: if index < 15 { 384 } else { 960 },
+      min_height: 270,
+    }
+  })
+
+  plans = for_desktop(Desktop { screens: [Screen { name: "s", usable }], windows })
+  expect plans[0].grid_disturbance().below_minimum == 0
+  expect plans[0].splits_disturbance().minimized == 0
+}
