@@ -1,5 +1,6 @@
 import random
 import ./layout { Place, Reason }
+import ./legacy { Legacy, WindowRecord }
 import ./model
 import ./samples { corner, pinwheel, random_tiles, scene_of, tight, window }
 
@@ -192,6 +193,33 @@ test "a window too many is the only one to go, even if the rows have to be found
   choice = choose(area, windows, fitting_steps, edit ruled_out) else panic("the first window fits")
   expect choice.scene.members().sorted() == List.filled_by(10, index => Size(index))
   expect ruled_out == [10]
+}
+
+// The indexes of the windows that are shown, without the time that it takes to arrange them well.
+fn kept_of(area: Rect, windows: [Window]) -> List<Size> {
+  var ruled_out = List<Size>()
+  choice = choose(area, windows, fitting_steps, edit ruled_out) else return []
+  choice.scene.members().sorted()
+}
+
+test "nothing is minimized if the old grid keeps every minimum size and the order" (
+  count: TileCount,
+  seed: u64,
+) {
+  var rng = random.new(seed)
+  area = Rect(0, 0, rng.between(800, 4000), rng.between(600, 2000))
+  records = List.filled(count, WindowRecord { frame: area, screen: none })
+  reach = rng.below(2) * area.width
+
+  // Each frame takes in its cell's columns, so the cells keep whatever order the frames have.
+  windows = Legacy.assign_and_tile([area], records).map(assignment => {
+    cell = assignment.cell
+    width = cell.width + rng.between(0, reach)
+    frame = Rect(cell.x, rng.below(500), width, rng.between(200, 900))
+    window(frame, cell.width - rng.below(3), cell.height - rng.below(3), rng.below(3))
+  })
+
+  expect kept_of(area, windows).size == count
 }
 
 test "a search that gives up says so, and outranks the lower priorities all the same" {
