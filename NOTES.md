@@ -11,7 +11,7 @@
 3. A window that was left of another is still left of it, if both are visible on one screen.
 4. No window is lost. Each is either shown or named as minimized, on the screen that the old C module assigned it to.
 5. A window is never minimized while one of lower priority is visible on its screen, unless it's too large for that screen.
-6. Nothing is minimized when all of a screen's windows can fit. Where the search can't settle that, the output says so.
+6. Nothing is minimized when all of a screen's windows can fit. Where the search can't settle that, the output says so. It never misses a fit that the old grid shows.
 7. The reason that's given for a minimized window is true, as README.md defines it.
 
 ## Other rules

@@ -20,7 +20,9 @@ fn guess_fit(scene: Scene) -> Tree? {
   traced = sketch.traced(scene)
   if placement.place(scene, traced) is not none { return traced }
   packed = sketch.packed(scene)
-  if placement.place(scene, packed) is not none { packed } else { none }
+  if placement.place(scene, packed) is not none { return packed }
+  grid = sketch.grid(scene)
+  if placement.place(scene, grid) is not none { grid } else { none }
 }
 
 // Tries the cheap ways first. `grown` is a tree that keeps the order, and may nearly fit.

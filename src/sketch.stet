@@ -1,4 +1,4 @@
-// Quick guesses at a tree for a scene. Either may turn out not to fit.
+// Quick guesses at a tree for a scene. Any of them may turn out not to fit.
 import ./geometry { Axis }
 import ./scene { Scene }
 import ./tree { Tree }
@@ -79,4 +79,16 @@ pub fn packed(scene: Scene) -> Tree {
   }
 
   joined(:across, columns.map(column => joined(:down, column)))
+}
+
+// The rows of the old module's grid. If its equal cells keep the minimum sizes and the order, this
+// fits, so no window is minimized that the old module would have had room for.
+pub fn grid(scene: Scene) -> Tree {
+  leaves = List
+    .filled_by(scene.panes.size, pane => Size(pane))
+    .sorted_by(pane => scene.panes[pane].window)
+    .map(pane => Tree.leaf(pane))
+
+  columns = (leaves.size - 1).isqrt() + 1
+  joined(:down, leaves.chunks(columns).map(row => joined(:across, row)))
 }
