@@ -222,6 +222,16 @@ test "nothing is minimized if the old grid keeps every minimum size and the orde
   expect kept_of(area, windows).size == count
 }
 
+test "twenty windows that fit all stay when one of the lowest priority comes to them" {
+  set_time_limit(120s)
+  area = Rect(0, 0, 1920, 1080)
+  var windows = scrambled_tiles(area, 20, 90, 2)
+  for index in 0..20 { windows[index].priority = 20 - index }
+  twenty = List.filled_by(20, index => Size(index))
+  expect kept_of(area, windows) == twenty
+  expect kept_of(area, windows + [window(area, 1900, 1000, 0)]) == twenty
+}
+
 test "a search that gives up says so, and outranks the lower priorities all the same" {
   // Only four of the five fit, though there are pixels enough for six.
   windows = List.filled(5, window(screen, 40, 40, 1)) + [window(screen)]
