@@ -232,6 +232,26 @@ test "twenty windows that fit all stay when one of the lowest priority comes to 
   expect kept_of(area, windows + [window(area, 1900, 1000, 0)]) == twenty
 }
 
+test "windows that are all shown by themselves still are when any of lower rank come" (seed: u64) {
+  set_time_limit(120s)
+  var rng = random.new(seed)
+  area = Rect(0, 0, 1920, 1080)
+  var windows = scrambled_tiles(area, rng.between(15, 22), rng.between(85, 92), seed)
+  for edit each in windows { each.priority = rng.below(9) }
+
+  // Those that the search keeps of a tight screen are at the edge of what it can find.
+  settled = kept_of(area, windows).map(index => windows[index])
+  if kept_of(area, settled).size < settled.size { return }
+
+  // A priority of 0 may be a tie, which goes to the earlier window.
+  newcomers = List.filled_by(rng.between(1, 3), _ => {
+    frame = Rect(rng.below(1500), rng.below(500), rng.between(200, 1900), rng.between(200, 900))
+    window(frame, rng.between(100, 1000), rng.between(100, 800), -rng.below(2))
+  })
+
+  expect kept_of(area, settled + newcomers).count(index => index < settled.size) == settled.size
+}
+
 test "a search that gives up says so, and outranks the lower priorities all the same" {
   // Only four of the five fit, though there are pixels enough for six.
   windows = List.filled(5, window(screen, 40, 40, 1)) + [window(screen)]
