@@ -10,7 +10,8 @@ import ./scene { Scene }
 import ./sketch
 import ./tree { Outcome, Tree }
 
-// What one screen may spend on finding fits, which comes to a few seconds.
+// What one screen may spend on finding fits, which comes to a few seconds. The head start may spend
+// about a third as much again.
 const fitting_steps = 200_000_000
 
 // Roughly what it takes to set up a scene and try the quick guesses on it.
@@ -114,17 +115,24 @@ fn add_window(
   fit_with_fillers(scene, windows, later, grown, edit effort)
 }
 
-// Leaves off the lowest ranks until a quick guess fits the rest. A screen that was full before more
+// Leaves off the lowest ranks until it finds a fit for the rest. A screen that was full before more
 // windows came is easier to fit whole than a window at a time, as each step would have holes.
 fn head_start(area: Rect, windows: [Window], ranked: [Size], steps: Size) -> Choice? {
-  var effort = Effort(steps)
+  var guessing = Effort(steps / 200), squeezing = Effort(steps / 3)
   counts = List.filled_by(ranked.size - 1, rank => rank + 1)
   most =
     counts.partition_point(count => not Scene(area, windows, ranked[..count]).is_plainly_overfull())
   for count in reverse counts[..most] {
-    if not effort.spend(steps_per_pane * count) { break }
+    if not guessing.spend(steps_per_pane * count) { break }
     scene = Scene(area, windows, ranked[..count])
     if guess_fit(scene) is some(tree) { return Choice { scene, tree } }
+
+    // Adding windows singly will find a fit for a few, but may miss one for more. So those get the
+    // same search that they would if the lower ranks weren't there.
+    if count <= exhaustive.max_panes { continue }
+    if anneal.squeeze(scene, sketch.packed(scene), edit squeezing) is :found(tree) {
+      return Choice { scene, tree }
+    }
   }
 
   none
@@ -145,7 +153,7 @@ fn choose(area: Rect, windows: [Window], steps: Size, edit ruled_out: List<Size>
     return Choice { scene: everything, tree }
   }
 
-  var choice = head_start(area, windows, waiting, steps / 200)
+  var choice = head_start(area, windows, waiting, steps)
   waiting.remove_range(0, choice?.scene.panes.size else 0)
   while not waiting.is_empty() {
     index = waiting.remove(0)
