@@ -2,6 +2,9 @@
 
 ## Open questions about the spec
 - **Does "left of" allow stacking?** We say no. A window was left of another if it ended at or before the column where the other began, and it has to be wholly left of it afterward too. Six windows in a row therefore stay six columns, and some are minimized if their minimum widths don't fit, even where two rows of three would hold them. Windows that shared any column are in no order.
+- **Is a window still left of another if they overlapped a little?** We say no, even for one column of pixels. If a window manager's frames take in invisible borders, neighbors overlap, and on a crowded screen they can change sides while the output counts no pair out of order. The alternative is a tolerance, or to compare centers, which would minimize more windows.
+- **May a window be minimized when a fit exists but is hard to find?** The spec only minimizes windows that can't all fit. We stop after some seconds and say `not_found`, and the lower priorities go too. From 16 windows with no pixel to spare, a fit is missed more often than not, and with 14 it's missed now and then. The alternative is a longer wait, which has no useful bound.
+- **Should a frame far off every screen count in the earlier arrangement?** We say yes. So a window that's parked at -32000,-32000 shrinks the others' scaled frames, and the disturbance runs to thousands of percent. The alternative is to move such a frame to its screen first.
 - **May a small window of low priority stay when a larger one of higher priority has no room?** We say no: the spec minimizes the lowest priorities, so the small one goes too. The exception is a window that's too large for its screen even alone. It's minimized whatever its priority, and takes no others with it.
 - **What is disturbance?** The spec gives no measure. README.md gives ours.
 
@@ -16,10 +19,10 @@
 
 ## Other rules
 - To fit means to fit in nested splits. Five windows that only fit as a pinwheel don't.
-- Windows that don't fit by themselves may fit along with others, which fill the holes that their order leaves. A window is only minimized for lack of room if no windows of lower rank could make it fit.
+- Windows that don't fit by themselves may fit along with others, which fill the holes that their order leaves. A window is only minimized for lack of room if no windows of lower rank could make it fit without breaking rule 5.
 - Among windows of equal priority, those earlier in the input are kept first. A later one still stays if there's room for it.
 - A minimized window isn't moved to another screen, even one with room.
 - A newly attached screen stays empty unless the assignment sends a window there. A screen whose windows are all too large for it is left bare.
-- A window that's equally close to two screens goes to the one that's listed first.
+- The distance to a screen is the gap across plus the gap down. A window that's equally close to two screens goes to the one that's listed first.
 - The old grid is filled row by row in the order of the input, stretches a short last row, and ignores minimum sizes and priorities.
 - Input is refused if it has no screen, screens that overlap (list a mirrored pair once), two screens or two windows with one name, an empty name, an unknown field, a size below 1, or a size or an edge beyond ±2,147,483,647, which is what the C module can hold.

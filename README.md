@@ -51,17 +51,19 @@ With `--json`, each of `screens` has its `name` and `usable`, and two layouts, `
 | Reason | Why the window is minimized |
 |-|-|
 | `too_large` | Its minimum size is larger than the screen. |
-| `no_room` | No nested splits hold it, in order, with the windows kept before it, whether or not later ones are added. |
+| `no_room` | No nested splits hold it, in order, with the windows kept before it. Nor does it help to add later ones, as far as the priorities allow. |
 | `not_found` | The search gave up, so there may have been room. |
 | `outranked` | A window of higher priority was minimized for one of the two reasons above. |
 
-**Disturbance** compares the windows that a layout shows with those same windows' earlier arrangement, scaled to fill the screen. 0% is an exact copy. Moving is how far a window's center went, as a part of the screen's width and height. Resizing is 100% for each side that was doubled or halved. Both are averaged over the windows shown, so read them beside the counts below them. The grid can score lower, since it's free to break the order and the minimum sizes.
+**Disturbance** compares the windows that a layout shows with those same windows' earlier arrangement, scaled to fill the screen. 0% is an exact copy. Moving is how far a window's center went, as a part of the screen's width and height. Resizing is 100% for each side that was doubled or halved. Both are averaged over the windows shown, so read them beside the counts below them. The grid can score lower, since it's free to break the order and the minimum sizes. On a screen of two dozen windows or more, it can be a little lower even when it keeps them.
 
 ## How far it searches
 
-For up to 14 windows on a screen, it tries to rule out every nested split before it minimizes one. For more, it uses quick guesses and simulated annealing, which can miss a tight fit. Either way it has a fixed allowance of work, and says `not_found` if that wasn't enough to be sure. On crowded random screens, that's rare with up to 14 windows, and common with 20.
+For up to 14 windows on a screen, it tries to rule out every nested split before it minimizes one. For more, it uses quick guesses and simulated annealing, which can miss a tight fit. Either way it has a fixed allowance of work, and says `not_found` if that wasn't enough to be sure. When three monitors' windows come to one screen with equal priorities, that happens on about one screen in seven with 14 windows, and on most with 20.
 
-Annealing then picks among the splits that fit, so the result isn't always the least disturbing one possible. The same input always gives the same layout. Ten windows take about a tenth of a second, and a hundred that can't all fit take about three seconds.
+If the old grid keeps every minimum size and the order, nothing is minimized. When there are a few windows too many, the top ranks still get the search that they would by themselves.
+
+Annealing then picks among the splits that fit, so the result isn't always the least disturbing one possible. The same input always gives the same layout. Ten windows take up to half a second, thirty that can't all fit take a few seconds, and a hundred take up to ten.
 
 ## What's proved, checked and tested
 
@@ -81,7 +83,8 @@ The proofs stop at the C module, whose answer is only checked on each call for i
 - The first window of the highest priority is shown, of those that aren't too large. So a screen is only left bare if all of its windows are.
 
 **Only tested:**
-- That windows are minimized only when they have to be, and so that `no_room` is true. That takes in the exhaustive search, the quick sum, and trying later windows to fill holes. The windows and their reasons are compared with a search of every pixel, for up to six loose windows, and for full screens of up to nine with one too many. Larger sets are known to fit: 10 and 20 with their rows scrambled, and tiled screens of up to 40 with two too many.
+- That windows are minimized only when they have to be, and so that `no_room` is true. That takes in the exhaustive search, the quick sum, and trying later windows to fill holes. The windows and their reasons are compared with a search of every pixel, for up to six loose windows, and for full screens of up to nine with one too many. Larger sets are known to fit: 10 and 20 with their rows scrambled, tiled screens of up to 40 with two too many, and old grids of up to 40.
+- That up to three windows of lower rank don't displace any on a tight screen of up to 22 that were all shown. The claims alone would allow `not_found` for any window but the first.
 - That the disturbance is low. Four windows are compared with every possible tree, and a screen that's already in nested splits stays as it is.
 - The C module's assignment and grid, the measure of disturbance, and what's printed. test/rules.py works those out again for the built program, with up to three screens and 3,000 windows. It checks the JSON pixel by pixel, and the table against the JSON.
 - Reading the input, the messages and the exit codes.
