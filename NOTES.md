@@ -3,7 +3,7 @@
 ## Open questions about the spec
 - **Does "left of" allow stacking?** We say no. A window was left of another if it ended at or before the column where the other began, and it has to be wholly left of it afterward too. Six windows in a row therefore stay six columns, and some are minimized if their minimum widths don't fit, even where two rows of three would hold them. Windows that shared any column are in no order.
 - **Is a window still left of another if they overlapped a little?** We say no, even for one column of pixels. If a window manager's frames take in invisible borders, neighbors overlap, and on a crowded screen they can change sides while the output counts no pair out of order. The alternative is a tolerance, or to compare centers, which would minimize more windows.
-- **May a window be minimized when a fit exists but is hard to find?** The spec only minimizes windows that can't all fit. We stop after some seconds and say `not_found`, and the lower priorities go too. From 16 windows with no pixel to spare, a fit is missed more often than not, and with 14 it's missed now and then. The alternative is a longer wait, which has no useful bound.
+- **May a window be minimized when a fit exists but is hard to find?** The spec only minimizes windows that can't all fit. We stop after some seconds and say `not_found`, and the lower priorities go too. From 16 windows, a fit that needs new rows and has no pixel to spare is missed more often than not. With 14, one is missed now and then. The alternative is a longer wait, which has no useful bound.
 - **Should a frame far off every screen count in the earlier arrangement?** We say yes. So a window that's parked at -32000,-32000 shrinks the others' scaled frames, and the disturbance runs to thousands of percent. The alternative is to move such a frame to its screen first.
 - **May a small window of low priority stay when a larger one of higher priority has no room?** We say no: the spec minimizes the lowest priorities, so the small one goes too. The exception is a window that's too large for its screen even alone. It's minimized whatever its priority, and takes no others with it.
 - **What is disturbance?** The spec gives no measure. README.md gives ours.
