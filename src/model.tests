@@ -8,6 +8,35 @@ data Region { rect: Rect, windows: List<Window> }
 
 fn ends_before(a: Rect, b: Rect) -> Bool { a.x + a.width <= b.x }
 
+fn slightly_overlap(a: Rect, b: Rect) -> Bool {
+  columns = List.filled_by(a.width, at => a.x + at).count(x => b.x <= x < b.x + b.width)
+  rows = List.filled_by(a.height, at => a.y + at).count(y => b.y <= y < b.y + b.height)
+  columns * rows > 0 and columns <= 32 and 2 * columns < min(a.width, b.width)
+}
+
+// Cuts a window's frame off where it counts as ending. The rest of the model takes windows that
+// have been through this.
+pub fn as_counted(window: Window, everyone: [Window]) -> Window {
+  frame = window.frame
+  on_its_right =
+    everyone.filter(each => each.frame.x > frame.x and slightly_overlap(frame, each.frame))
+  end = on_its_right.map(each => Int(each.frame.x)).min() else return window
+  Window { ..window, frame: Rect { ..frame, width: end - frame.x } }
+}
+
+// A window that isn't shown has no rectangle.
+pub fn pairs_out_of_order(windows: [Window], rects: [Rect?]) -> Int {
+  var count = 0
+  for i, first in rects {
+    for j, second in rects {
+      (some(a), some(b)) = (first, second) else continue
+      if ends_before(windows[i].frame, windows[j].frame) and not ends_before(a, b) { count += 1 }
+    }
+  }
+
+  count
+}
+
 fn keeps_order(a: Region, b: Region) -> Bool {
   ends_before(a.rect, b.rect) or not ends_before(a.windows[0].frame, b.windows[0].frame)
 }

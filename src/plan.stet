@@ -6,6 +6,7 @@ import ./disturbance { Disturbance }
 import ./geometry { Rect }
 import ./layout { Layout, Place }
 import ./legacy { Assignment, Legacy, WindowRecord }
+import ./order
 import ./search
 
 // `grid` has a cell for each of the layout's windows, which are in the order of the input.
@@ -44,6 +45,16 @@ spec fn sent_to<T: Exact>(screen: Int, items: [T], assignments: [Assignment]) ->
   if last.screen == screen and at < items.size { earlier + [items[at]] } else { earlier }
 }
 
+spec fn keeps_order(splits: Layout, everyone: [Window]) -> Bool {
+  every i in 0..splits.windows.size, j in 0..splits.windows.size {
+    if order.was_left_of(splits.windows[i].frame, splits.windows[j].frame, everyone)
+        and splits.places[i] is :shown(left)
+        and splits.places[j] is :shown(right) {
+      left.x + left.width <= right.x
+    }
+  }
+}
+
 pub fn for_desktop(desktop: Desktop) -> List<ScreenPlan> {
   // Each screen gets a layout of its own usable area.
   claim result.size == desktop.screens.size
@@ -74,6 +85,9 @@ pub fn for_desktop(desktop: Desktop) -> List<ScreenPlan> {
   claim every window: Window {
     result.sum(plan => plan.splits.windows.count_of(window)) == desktop.windows.count_of(window)
   }
+
+  // A window that was left of another is wholly left of it, if both show on one screen.
+  claim every plan in result { keeps_order(plan.splits, desktop.windows) }
 
   assignments = Legacy.assign_and_tile(
     desktop.screens.map(screen => screen.usable),

@@ -1,4 +1,6 @@
+import random
 import ./desktop { Area, Pixels }
+import ./model
 
 const laptop = Screen { name: "laptop", usable: Rect(0, 0, 100, 100) }
 const desk = Screen { name: "desk", usable: Rect(100, 0, 200, 100) }
@@ -76,4 +78,46 @@ test "seventeen windows that fit the old grid are all shown" {
   plans = for_desktop(Desktop { screens: [Screen { name: "s", usable }], windows })
   expect plans[0].grid_disturbance().below_minimum == 0
   expect plans[0].splits_disturbance().minimized == 0
+}
+
+// Edges fall on or just beside multiples of 16, so frames often touch, or share about 32 columns or
+// about half their width.
+fn crowded_frame(edit rng: random.Rng) -> Rect {
+  Rect(
+    16 * rng.between(-5, 5) + rng.below(2),
+    10 * rng.below(3) + rng.below(2),
+    16 * rng.between(1, 6) + rng.below(3),
+    10 * rng.between(1, 2),
+  )
+}
+
+fn expect_as_model(plan: ScreenPlan, everyone: [Window]) {
+  windows = plan.splits.windows.map(window => model.as_counted(window, everyone))
+  rects = plan.splits.places.map(place => if place is :shown(rect) { some(rect) } else { none })
+  expect model.pairs_out_of_order(windows, rects) == 0
+  expect plan.splits_disturbance().pairs_out_of_order == 0
+  expect plan.grid_disturbance().pairs_out_of_order
+    == model.pairs_out_of_order(windows, plan.grid.map(cell => some(cell)))
+  expect plan.splits.places.map(place => if place is :minimized(why) { some(why) } else { none })
+    == model.reasons(plan.splits.area, windows)
+}
+
+test "what fits and what's in order agree with the model, with neighbors on any screen" (
+  seed: u64,
+) {
+  var rng = random.new(seed)
+  screens: List<Screen> = [
+    Screen { name: "0", usable: Rect(0, 0, 4, 3) },
+    Screen { name: "1", usable: Rect(4, 0, 5, 2) },
+  ]
+  windows = List.filled_by(rng.between(2, 8), index => Window {
+    name: "{index}",
+    frame: crowded_frame(edit rng),
+    screen: "{rng.below(2)}",
+    min_width: rng.between(1, 1 + rng.below(5)),
+    min_height: rng.between(1, 2),
+    priority: rng.below(2),
+  })
+
+  for plan in for_desktop(Desktop { screens, windows }) { expect_as_model(plan, windows) }
 }

@@ -1,7 +1,9 @@
 import random
+import ./desktop { Desktop, Screen }
 import ./layout { Place, Reason }
 import ./legacy { Legacy, WindowRecord }
 import ./model
+import ./plan
 import ./samples { corner, pinwheel, random_tiles, scene_of, tight, window }
 
 const screen = Rect(0, 0, 100, 100)
@@ -107,11 +109,12 @@ test "two holes take two fillers, and neither can go ahead of a higher priority"
 }
 
 fn expect_as_model(area: Rect, windows: [Window]) {
-  reasons = arrange(area, windows).places.map(place => {
+  plans = plan.for_desktop(Desktop { screens: [Screen { name: "s", usable: area }], windows })
+  reasons = plans[0].splits.places.map(place => {
     if place is :minimized(reason) { some(reason) } else { none }
   })
 
-  expect reasons == model.reasons(area, windows)
+  expect reasons == model.reasons(area, windows.map(each => model.as_counted(each, windows)))
 }
 
 fn check_against_model(edit rng: random.Rng) {

@@ -43,6 +43,27 @@ def is_left_of(a, b):
     return a["x"] + a["width"] <= b["x"]
 
 
+def shared_lengths(a, b):
+    """The columns and the rows that two rectangles share. A gap is negative."""
+    return [min(a[at] + a[size], b[at] + b[size]) - max(a[at], b[at]) for at, size in AXES]
+
+
+def slightly_overlap(a, b):
+    columns, rows = shared_lengths(a, b)
+    return rows > 0 and 0 < columns <= 32 and columns < a["width"] / 2 and columns < b["width"] / 2
+
+
+def counted_end(frame, frames):
+    starts = [other["x"] for other in frames
+              if frame["x"] < other["x"] < frame["x"] + frame["width"]
+              and slightly_overlap(frame, other)]
+    return min(starts, default=frame["x"] + frame["width"])
+
+
+def was_left_of(window, other):
+    return window["counted_end"] <= other["frame"]["x"]
+
+
 def fits(window, frame):
     return window["min_width"] <= frame["width"] and window["min_height"] <= frame["height"]
 
@@ -50,8 +71,7 @@ def fits(window, frame):
 def home(window, screens):
     """Its own screen, or else the one that it overlaps most, or else the nearest."""
     def rank(screen):
-        a, b = window["frame"], screen["usable"]
-        shared = [min(a[at] + a[size], b[at] + b[size]) - max(a[at], b[at]) for at, size in AXES]
+        shared = shared_lengths(window["frame"], screen["usable"])
         overlap = math.prod(max(length, 0) for length in shared)
         distance = sum(max(-length, 0) for length in shared)
         return screen["name"] != window["screen"], -overlap, distance
@@ -87,7 +107,7 @@ def check_disturbance(area, shown, reported):
         assert abs(reported[field] - 100 * total / max(len(shown), 1)) < 0.500001, field
     assert reported["below_minimum"] == sum(not fits(window, frame) for window, frame in shown)
     assert reported["pairs_out_of_order"] == sum(
-        is_left_of(window["frame"], other["frame"]) and not is_left_of(frame, other_frame)
+        was_left_of(window, other) and not is_left_of(frame, other_frame)
         for window, frame in shown for other, other_frame in shown)
 
 
@@ -130,7 +150,7 @@ def check_screen(screen, report, windows):
     for window, frame in shown:
         assert fits(window, frame)
         for other, other_frame in shown:
-            assert is_left_of(frame, other_frame) or not is_left_of(window["frame"], other["frame"])
+            assert is_left_of(frame, other_frame) or not was_left_of(window, other)
 
     cells = list(zip(windows.values(), equal_grid(area, len(windows)), strict=True))
     assert grid["shown"] == [{"name": window["name"], "frame": cell} for window, cell in cells]
@@ -171,6 +191,8 @@ def check(screens, windows):
     desktop = json.dumps({"screens": screens, "windows": windows}).encode()
     output = subprocess.check_output([os.environ["PROGRAM"], "--json"], input=desktop)
     reports = json.loads(output)["screens"]
+    frames = [each["frame"] for each in windows]
+    windows = [{**each, "counted_end": counted_end(each["frame"], frames)} for each in windows]
     for screen, report in zip(screens, reports, strict=True):
         own = {each["name"]: each for each in windows if home(each, screens) is screen}
         check_screen(screen, report, own)
@@ -187,6 +209,25 @@ def check_random(seed, screens, count, largest_minimum):
     rng = random.Random(seed)
     return check(screens, [random_window(rng, number, largest_minimum) for number in range(count)])
 
+
+def check_snapped(seed, screens):
+    """Three monitors have columns of snapped windows, whose frames take in invisible borders."""
+    print(f"seed {seed}: snapped windows on {len(screens)} screens", flush=True)
+    rng = random.Random(seed)
+    border, windows = rng.choice([1, 7, 8, 16, 17]), []
+    for left in (-1920, 0, 1920):
+        width = 1920 // rng.randint(1, 3)
+        for x in range(left, left + 1920, width):
+            height = rng.choice([540, 1080])
+            for y in range(0, 1080, height):
+                frame = rect(x - border, y, width + 2 * border, height + border)
+                windows.append({**random_window(rng, len(windows), 400), "frame": frame})
+    rng.shuffle(windows)
+    check(screens, windows)
+
+
+for seed in range(300, 324):
+    check_snapped(seed, SCREENS[: 1 + seed % 3])
 
 reasons = []
 for count in range(24):
