@@ -1,8 +1,8 @@
 # Notes
 
 ## Open questions about the spec
-- **Does "left of" allow stacking?** We say no. A window was left of another if it ended at or before the column where the other began, and it has to be wholly left of it afterward too. Six windows in a row therefore stay six columns, and some are minimized if their minimum widths don't fit, even where two rows of three would hold them. Windows that shared any column are in no order.
-- **Is a window still left of another if they overlapped a little?** We say no, even for one column of pixels. If a window manager's frames take in invisible borders, neighbors overlap, and on a crowded screen they can change sides while the output counts no pair out of order. The alternative is a tolerance, or to compare centers, which would minimize more windows.
+- **Does "left of" allow stacking?** We say no. A window that was left of another has to be wholly left of it afterward. Six windows in a row therefore stay six columns, and some are minimized if their minimum widths don't fit, even where two rows of three would hold them.
+- **Should frames that only overlap at a corner count as a slight overlap?** We say yes, as the ticket's rule does. But a bottom border reaches into the row below, so two rows that were split a few columns apart get an order that they wouldn't have without borders. Take four tiles on 1920x1080, split at column 970 above and 960 below, with 7-pixel borders at the sides and bottom. The upper split can no longer be right of the lower one, so if each window needs all of its tile, one is minimized. The alternative is to ask for more than 32 shared rows too.
 - **May a window be minimized when a fit exists but is hard to find?** The spec only minimizes windows that can't all fit. We stop after some seconds and say `not_found`, and the lower priorities go too. From 16 windows, a fit that needs new rows and has no pixel to spare is missed more often than not. With 14, one is missed now and then. The alternative is a longer wait, which has no useful bound.
 - **Should a frame far off every screen count in the earlier arrangement?** We say yes. So a window that's parked at -32000,-32000 shrinks the others' scaled frames, and the disturbance runs to thousands of percent. The alternative is to move such a frame to its screen first.
 - **May a small window of low priority stay when a larger one of higher priority has no room?** We say no: the spec minimizes the lowest priorities, so the small one goes too. The exception is a window that's too large for its screen even alone. It's minimized whatever its priority, and takes no others with it.
@@ -11,13 +11,15 @@
 ## Rules that must always hold
 1. The visible windows cover each occupied screen's usable area exactly: no pixel is bare, none is covered twice, and nothing sticks out.
 2. No window is made smaller than its minimum size.
-3. A window that was left of another is still left of it, if both are visible on one screen.
+3. A window that was left of another, counting slight overlaps as README.md defines them, is wholly left of it afterward, if both are visible on one screen.
 4. No window is lost. Each is either shown or named as minimized, on the screen that the old C module assigned it to.
 5. A window is never minimized while one of lower priority is visible on its screen, unless it's too large for that screen.
 6. Nothing is minimized when all of a screen's windows can fit. Where the search can't settle that, the output says so. It never misses a fit that the old grid shows.
 7. The reason that's given for a minimized window is true, as README.md defines it.
+8. Where no frames slightly overlap, a window was left of another just if its frame ended at or before the column where the other's began.
 
 ## Other rules
+- Whether two frames slightly overlap goes by their widths as given, even if one of them counts as ending earlier because of a third.
 - To fit means to fit in nested splits. Five windows that only fit as a pinwheel don't.
 - Windows that don't fit by themselves may fit along with others, which fill the holes that their order leaves. A window is only minimized for lack of room if no windows of lower rank could make it fit without breaking rule 5.
 - Among windows of equal priority, those earlier in the input are kept first. A later one still stays if there's room for it.

@@ -44,6 +44,14 @@ It exits with 0 even if windows were minimized, with 2 for input that it can't u
 
 A window goes to its `screen` if that's attached, so it returns there on docking again. Otherwise it goes to the screen that its frame overlaps most, or else to the nearest.
 
+## Which window was left of which
+
+A window was left of another if it counts as ending at or before the column where the other began. It then has to be wholly left of it afterward, with no tolerance, and windows may be minimized for that. This is also the order that "pairs out of order" counts, for both layouts.
+
+Some window managers count an invisible border in each frame, so that snapped windows overlap, as in examples/borders.json. Two frames **slightly overlap** if they have a pixel in common, and the columns that they share number 32 at most and are fewer than half the width of each. A window counts as ending where the leftmost of those that it slightly overlaps on its right begins, or else where its frame ends. Every window in the input is a neighbor, whichever screen it goes to and whether or not it's shown.
+
+**A wider overlap means no order,** so those two windows may be swapped or stacked, and the output doesn't count it. Nor do frames slightly overlap if they share columns but no pixel. The choice of screen and the percentages of disturbance use the frames as given.
+
 ## Output
 
 With `--json`, each of `screens` has its `name` and `usable`, and two layouts, `splits` and `grid`. A layout has `shown` (each with a `name` and a `frame`), `minimized` (each with a `name` and a `reason`) and `disturbance`.
@@ -72,19 +80,20 @@ Annealing then picks among the splits that fit, so the result isn't always the l
 - Each window that was read is in exactly one screen's plan, on the screen that the C module chose and with the cell that it gave. There it's either shown or minimized, and the JSON's `splits` is built with each one's own name and its own rectangle or reason.
 - `too_large` is given to just the windows that are too large for their screen. `outranked` is given to just the others that have a lower priority than one that's `no_room` or `not_found`.
 - A window only gets `no_room` if each search for a fit with it answered that there's none. A search that ran out of work, had over 14 windows or only guessed never gives that answer, unless a quick sum of the minimum sizes does.
+- The order that the search and the counts are given is just the one above, and never puts each of two windows left of the other. Nothing else about a window is changed, and one with no slight overlap counts as it was given.
 - Input that's accepted has a screen, no two screens or two windows with one name, and no screens that overlap.
 
 The proofs stop at the C module, whose answer is only checked on each call for its length and for naming attached screens. They also stop at the records that are handed to the JSON encoder, and say nothing of the table. They don't show that the program finishes without a panic.
 
 **Checked on every run,** with a proof that the check is sound and can't be skipped. If the search ever broke one of these, the program would panic and print no layout.
 - No visible window is below its minimum size.
-- A window that was left of another on the same screen still is.
+- A window that was left of another, counting slight overlaps with any window in the input, is wholly left of it if both show on one screen.
 - No window is minimized while one of lower priority shows there, unless it's too large for the screen.
 - The first window of the highest priority is shown, of those that aren't too large. So a screen is only left bare if all of its windows are.
 
 **Only tested:**
-- That windows are minimized only when they have to be, and so that `no_room` is true. That takes in the exhaustive search, the quick sum, and trying later windows to fill holes. The windows and their reasons are compared with a search of every pixel, for up to six loose windows, and for full screens of up to nine with one too many. Larger sets are known to fit: 10 and 20 with their rows scrambled, tiled screens of up to 40 with two too many, and old grids of up to 40.
+- That windows are minimized only when they have to be, and so that `no_room` is true. That takes in the exhaustive search, the quick sum, and trying later windows to fill holes. The windows and their reasons are compared with a search of every pixel, for up to six loose windows, for up to eight that crowd each other across two screens, and for full screens of up to nine with one too many. Larger sets are known to fit: 10 and 20 with their rows scrambled, tiled screens of up to 40 with two too many, and old grids of up to 40.
 - That up to three windows of lower rank don't displace any on a tight screen of up to 22 that were all shown. The claims alone would allow `not_found` for any window but the first.
-- That the disturbance is low. Four windows are compared with every possible tree, and a screen that's already in nested splits stays as it is.
-- The C module's assignment and grid, the measure of disturbance, and what's printed. test/rules.py works those out again for the built program, with up to three screens and 3,000 windows. It checks the JSON pixel by pixel, and the table against the JSON.
+- That the disturbance is low. Four windows are compared with every possible tree, and a screen whose frames are already its nested splits stays as it is.
+- The C module's assignment and grid, the measure of disturbance, the count of pairs out of order, and what's printed. test/rules.py works those out again for the built program, with up to three screens and 3,000 windows. It checks the JSON pixel by pixel, and the table against the JSON.
 - Reading the input, the messages and the exit codes.

@@ -1,6 +1,6 @@
 // The input: the screens that are attached now, and the windows as they stood before the change.
 import json { Json }
-import ./geometry { Rect, max_coordinate }
+import ./geometry { Length, Rect, max_coordinate }
 
 pub type Name = Text where not it.is_empty(), "can't be empty"
 pub type Pixels = Int where 1 <= it <= max_coordinate
@@ -9,14 +9,24 @@ pub type Area = Rect where it.width > 0 and it.height > 0, "has to be at least 1
 // `usable` leaves out panels and docks.
 pub data Screen is Json { name: Name, usable: Area }
 
-pub data Window is Json {
+pub data Window {
   name: Name,
   frame: Area,
   screen: Name? = none,  // The screen that it belongs on, which may have been unplugged.
   min_width: Pixels = 1,
   min_height: Pixels = 1,
   priority: Int = 0,  // The lowest are minimized first.
+  // How many columns at the frame's right don't count toward the order. It depends on the other
+  // windows, so order.with_overhangs works it out.
+  overhang: Length = 0,
 }
+
+pub Window is Json { skip overhang }
+
+// The column where it counts as ending.
+pub fn Window.counted_end(self) -> Int { @frame.right() - @overhang }
+
+pub fn Window.was_left_of(self, other: Window) -> Bool { @counted_end() <= other.frame.x }
 
 pub fn Window.fits_in(self, rect: Rect) -> Bool {
   @min_width <= rect.width and @min_height <= rect.height

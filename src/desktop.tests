@@ -32,6 +32,7 @@ test "a number out of range or a misspelled field is refused" {
     (`"x":-5`, `"x":-2147483648`),
     (`"mail"`, `"mail","min_width":0`),
     (`"mail"`, `"mail","minwidth":9`),
+    (`"mail"`, `"mail","overhang":1`),
   )
   expect parse(input([lid], [mail.replace(good, bad)])) fails json.Error { .. }
 }

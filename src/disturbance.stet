@@ -87,7 +87,7 @@ pub fn measure(area: Rect, windows: [Window], places: [Place]) -> Disturbance {
     resizes += resized(earlier, rects[i])
     if not shown[i].fits_in(rects[i]) { below_minimum += 1 }
     for j, other in shown {
-      if shown[i].frame.is_left_of(other.frame) and not rects[i].is_left_of(rects[j]) {
+      if shown[i].was_left_of(other) and not rects[i].is_left_of(rects[j]) {
         pairs_out_of_order += 1
       }
     }

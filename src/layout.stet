@@ -31,7 +31,7 @@ spec fn has_its_minimum(window: Window, place: Place) -> Bool {
 }
 
 spec fn stays_left(a: Window, a_place: Place, b: Window, b_place: Place) -> Bool {
-  if a.frame.x + a.frame.width <= b.frame.x
+  if a.frame.x + a.frame.width - a.overhang <= b.frame.x
       and a_place is :shown(left)
       and b_place is :shown(right) {
     left.x + left.width <= right.x
@@ -126,7 +126,7 @@ fn Tiling.show(self, area: Rect, edit places: List<Place>) {
 fn may_pair(area: Rect, a: Window, a_place: Place, b: Window, b_place: Place) -> Bool {
   :shown(b_rect) = b_place else return true
   match a_place {
-    :shown(a_rect) => a_rect.is_left_of(b_rect) or not a.frame.is_left_of(b.frame)
+    :shown(a_rect) => a_rect.is_left_of(b_rect) or not a.was_left_of(b)
     :minimized(_) => a.priority <= b.priority or not a.fits_in(area)
   }
 }

@@ -3,7 +3,9 @@
 // Some window managers count an invisible border in each frame, so windows that stood side by side
 // overlap by a few pixels.
 import ./desktop { Window }
-import ./geometry { Rect }
+import ./geometry { Length, Rect }
+
+const max_slight_overlap = 32
 
 spec fn slightly_overlap(a: Rect, b: Rect) -> Bool {
   columns = min(a.x + a.width, b.x + b.width) - max(a.x, b.x)
@@ -16,4 +18,43 @@ pub spec fn was_left_of(a: Rect, b: Rect, windows: [Window]) -> Bool {
   a.x + a.width <= b.x or any neighbor in windows {
     slightly_overlap(a, neighbor.frame) and a.x < neighbor.frame.x <= b.x
   }
+}
+
+// Returns the columns that a frame shares with a neighbor that it slightly overlaps on its right,
+// or 0 for any other neighbor.
+fn overhang_into(frame: Rect, neighbor: Rect) -> Length {
+  columns = frame.right() - neighbor.x
+  is_slight = columns <= max_slight_overlap and 2 * columns < min(frame.width, neighbor.width)
+  if is_slight and frame.overlaps(neighbor) { columns } else { 0 }
+}
+
+fn overhang(frame: Rect, windows: [Window]) -> Length {
+  claim every neighbor in windows { result >= overhang_into(frame, neighbor.frame) }
+  claim result == 0 or any neighbor in windows { result == overhang_into(frame, neighbor.frame) }
+
+  var widest: Length = 0
+  for neighbor in windows { widest = max(widest, overhang_into(frame, neighbor.frame)) }
+  widest
+}
+
+// `windows` has all of the desktop's.
+pub fn with_overhangs(windows: [Window]) -> List<Window> {
+  // Nothing else about a window changes.
+  claim result.size == windows.size
+  claim every i, window in result { window == Window { ..windows[i], overhang: window.overhang } }
+
+  // No order is missed, and none is made up.
+  claim every a in result, b in result {
+    a.was_left_of(b) == was_left_of(a.frame, b.frame, windows)
+  }
+
+  // No layout could put each of two windows left of the other, or a window left of itself.
+  claim every a in result, b in result { not (a.was_left_of(b) and b.was_left_of(a)) }
+
+  // A window with no slight overlap counts just as it was given.
+  claim every window in result {
+    window.overhang == 0 or any other in windows { slightly_overlap(window.frame, other.frame) }
+  }
+
+  windows.map(window => Window { ..window, overhang: overhang(window.frame, windows) })
 }

@@ -56,6 +56,8 @@ spec fn keeps_order(splits: Layout, everyone: [Window]) -> Bool {
 }
 
 pub fn for_desktop(desktop: Desktop) -> List<ScreenPlan> {
+  spec counted = order.with_overhangs(desktop.windows)
+
   // Each screen gets a layout of its own usable area.
   claim result.size == desktop.screens.size
   claim every index, screen in desktop.screens {
@@ -76,14 +78,14 @@ pub fn for_desktop(desktop: Desktop) -> List<ScreenPlan> {
   // them.
   claim any Legacy.assign_and_tile(_, _) returned assignments {
     every screen, plan in result {
-      plan.splits.windows == sent_to(screen, desktop.windows, assignments)
+      plan.splits.windows == sent_to(screen, counted, assignments)
         and plan.grid == sent_to(screen, assignments.map(each => each.cell), assignments)
     }
   }
 
   // No window is lost, repeated or made up.
   claim every window: Window {
-    result.sum(plan => plan.splits.windows.count_of(window)) == desktop.windows.count_of(window)
+    result.sum(plan => plan.splits.windows.count_of(window)) == counted.count_of(window)
   }
 
   // A window that was left of another is wholly left of it, if both show on one screen.
@@ -94,16 +96,17 @@ pub fn for_desktop(desktop: Desktop) -> List<ScreenPlan> {
     desktop.windows.map(window => record_for(window, desktop.screens)),
   )
 
+  everyone = order.with_overhangs(desktop.windows)
   var plans = List<ScreenPlan>()
   for screen_index, screen in desktop.screens {
     var windows = List<Window>(), grid = List<Rect>()
     for index, assignment in assignments {
-      invariant windows == sent_to(screen_index, desktop.windows, assignments[..index])
+      invariant windows == sent_to(screen_index, everyone, assignments[..index])
       invariant grid
         == sent_to(screen_index, assignments.map(each => each.cell), assignments[..index])
 
       if assignment.screen != screen_index { continue }
-      windows.push(desktop.windows[index])
+      windows.push(everyone[index])
       grid.push(assignment.cell)
     }
 
@@ -115,9 +118,9 @@ pub fn for_desktop(desktop: Desktop) -> List<ScreenPlan> {
   }
 
   prove every window: Window {
-    plans.sum(plan => plan.splits.windows.count_of(window)) == desktop.windows.count_of(window)
+    plans.sum(plan => plan.splits.windows.count_of(window)) == everyone.count_of(window)
   } by {
-    none_is_lost(window, plans, desktop.windows, assignments)
+    none_is_lost(window, plans, everyone, assignments)
   }
 
   plans

@@ -15,15 +15,15 @@ pub fn Pane.minimum(self, axis: Axis) -> Pixels {
   if axis is :across { @min_width } else { @min_height }
 }
 
-// Panes are in the order of their frames' right edges, which is why one count can say which are
-// left of each.
+// Panes are in the order of where their windows count as ending, which is why one count can say
+// which are left of each.
 pub type Scene { pub readonly area: Rect, pub readonly panes: List<Pane> }
 
 // `chosen` has indexes into `windows`.
 pub fn Scene.new(area: Rect, windows: [Window], chosen: [Size]) -> Scene {
   require not chosen.is_empty()
 
-  order = chosen.sorted_by(index => (windows[index].frame.right(), index))
+  order = chosen.sorted_by(index => (windows[index].counted_end(), index))
   members = order.map(index => windows[index])
   scaled = disturbance.scaled_frames(members, area)
   panes = List.filled_by(members.size, at => Pane {
@@ -31,7 +31,7 @@ pub fn Scene.new(area: Rect, windows: [Window], chosen: [Size]) -> Scene {
     min_width: members[at].min_width,
     min_height: members[at].min_height,
     earlier: scaled[at],
-    left_count: members.partition_point(other => other.frame.is_left_of(members[at].frame)),
+    left_count: members.partition_point(other => other.was_left_of(members[at])),
   })
 
   Scene { area, panes }
