@@ -184,3 +184,38 @@ test "a minimized neighbor still puts a window left of others" with scenarios {
     expect run_command("", input: on_laptop(windows)) == CommandResult { stdout: printed }
   })
 }
+
+test "a parked frame is refused, with its window's name and what to do" with scenarios {
+  with_tool(() => {
+    windows: List<Window> = [
+      Window { name: "editor", frame: Rect(0, 0, 1920, 1050) },
+      Window { name: "music", frame: Rect(-32000, -32000, 160, 28), screen: "laptop" },
+    ]
+    message = "retile: the window music is parked at -32000,-32000: "
+      + "give the frame that it has when restored, or leave it out\n"
+    expect run_command(each("", "--json"), input: on_laptop(windows, Rect(0, 0, 1920, 1050)))
+      == CommandResult { exit_code: 2, stderr: message }
+  })
+}
+
+test "any other frame counts, however far off it is" with scenarios {
+  with_tool(() => {
+    music = Window { name: "music", frame: Rect(-32000, 0, 800, 600) }
+    printed = """
+      Screen laptop, 1920x1050 at 0,0
+
+      window              splits            old grid
+      music               1920x1050 at 0,0  1920x1050 at 0,0
+
+      disturbance         0%                0%
+        from moving       0%                0%
+        from resizing     0%                0%
+      pairs out of order  0                 0
+      below minimum size  0                 0
+      minimized           0                 0
+
+      """
+    expect run_command("", input: on_laptop([music], Rect(0, 0, 1920, 1050)))
+      == CommandResult { stdout: printed }
+  })
+}
