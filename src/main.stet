@@ -3,6 +3,7 @@
 // Reads a desktop's screens and windows, and prints where each window should go.
 import cli
 import io
+import json
 import ./desktop
 import ./plan
 import ./report
@@ -14,6 +15,16 @@ data Options {
 }
 
 Options is cli.Cli { file as "FILE" }
+
+// Nothing is printed until the input has been read, and none that was read has a parked frame.
+claim before io.write_stdout(_) {
+  read_desktop returned _ and every json.decode_strict<desktop.Desktop>(_, _, _) returned given {
+    every window in given.windows { window.frame.x != -32000 or window.frame.y != -32000 }
+  }
+}
+
+// cli only prints the help.
+claim never uses Stdout except [io.write_stdout, cli.read, cli.report]
 
 fn read_desktop(file: cli.File?) -> desktop.Desktop {
   desktop.parse(io.reader_or_stdin(file?.path()).read_all())

@@ -1,5 +1,4 @@
 // These tests run the real main, and the real C module, on a simulated machine.
-import json
 import server/scenarios { CommandResult, run_command, start_command }
 import ./desktop { Desktop, Screen, Window }
 import ./geometry { Rect }
@@ -217,5 +216,24 @@ test "any other frame counts, however far off it is" with scenarios {
       """
     expect run_command("", input: on_laptop([music], Rect(0, 0, 1920, 1050)))
       == CommandResult { stdout: printed }
+  })
+}
+
+test "just the desktops with a parked frame are refused, and the first is named" with scenarios {
+  // Each of two windows is in the parking place, or a pixel from it in any direction.
+  nudges = [(each(-1..=1), each(-1..=1)), (each(-1..=1), each(-1..=1))]
+  windows = List.filled_by(nudges.size, index => {
+    (x, y) = nudges[index]
+    Window { name: "w{index}", frame: Rect(x - 32000, y - 32000, 800, 600) }
+  })
+
+  with_tool(() => {
+    outcome = run_command("", input: on_laptop(windows))
+    if nudges.find((0, 0)) is some(first) {
+      expect outcome.exit_code == 2 and outcome.stdout == ""
+      expect outcome.stderr.starts_with("retile: the window w{first} is parked")
+    } else {
+      expect outcome.exit_code == 0 and outcome.stdout.starts_with("Screen laptop")
+    }
   })
 }
