@@ -4,7 +4,6 @@
 - **Does "left of" allow stacking?** We say no. A window that was left of another has to be wholly left of it afterward. Six windows in a row therefore stay six columns, and some are minimized if their minimum widths don't fit, even where two rows of three would hold them.
 - **Should frames that only overlap at a corner count as a slight overlap?** We say yes, as the ticket's rule does. But a bottom border reaches into the row below, so two rows that were split a few columns apart get an order that they wouldn't have without borders. Take four tiles on 1920x1080, split at column 970 above and 960 below, with 7-pixel borders at the sides and bottom. The upper split can no longer be right of the lower one, so if each window needs all of its tile, one is minimized. The alternative is to ask for more than 32 shared rows too.
 - **May a window be minimized when a fit exists but is hard to find?** The spec only minimizes windows that can't all fit. We stop after some seconds and say `not_found`, and the lower priorities go too. From 16 windows, a fit that needs new rows and has no pixel to spare is missed more often than not. With 14, one is missed now and then. The alternative is a longer wait, which has no useful bound.
-- **Should a frame far off every screen count in the earlier arrangement?** We say yes. So a window that's parked at -32000,-32000 shrinks the others' scaled frames, and the disturbance runs to thousands of percent. The alternative is to move such a frame to its screen first.
 - **May a small window of low priority stay when a larger one of higher priority has no room?** We say no: the spec minimizes the lowest priorities, so the small one goes too. The exception is a window that's too large for its screen even alone. It's minimized whatever its priority, and takes no others with it.
 - **What is disturbance?** The spec gives no measure. README.md gives ours.
 
@@ -17,6 +16,7 @@
 6. Nothing is minimized when all of a screen's windows can fit. Where the search can't settle that, the output says so. It never misses a fit that the old grid shows.
 7. The reason that's given for a minimized window is true, as README.md defines it.
 8. Where no frames slightly overlap, a window was left of another just if its frame ended at or before the column where the other's began.
+9. No layout is ever printed for a desktop with a parked frame.
 
 ## Other rules
 - Whether two frames slightly overlap goes by their widths as given, even if one of them counts as ending earlier because of a third.
@@ -28,3 +28,4 @@
 - The distance to a screen is the gap across plus the gap down. A window that's equally close to two screens goes to the one that's listed first.
 - The old grid is filled row by row in the order of the input, stretches a short last row, and ignores minimum sizes and priorities.
 - Input is refused if it has no screen, screens that overlap (list a mirrored pair once), two screens or two windows with one name, an empty name, an unknown field, a size below 1, or a size or an edge beyond ±2,147,483,647, which is what the C module can hold.
+- If input that's well formed has a parked frame and other faults too, the message is about the parked frame.

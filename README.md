@@ -44,6 +44,8 @@ It exits with 0 even if windows were minimized, with 2 for input that it can't u
 
 A window goes to its `screen` if that's attached, so it returns there on docking again. Otherwise it goes to the screen that its frame overlaps most, or else to the nearest.
 
+Some systems report a window that's already minimized at -32000,-32000. That doesn't say where it stood, so a frame with both `x` and `y` exactly -32000 is refused, and the message names the first such window. Give the frame that it has when restored, or leave it out. **Only this one parking place is recognized.** Any other frame counts as given, however far off it is, and can spoil the layout and the disturbance.
+
 ## Which window was left of which
 
 A window was left of another if it counts as ending at or before the column where the other began. It then has to be wholly left of it afterward, with no tolerance, and windows may be minimized for that. This is also the order that "pairs out of order" counts, for both layouts.
@@ -82,6 +84,7 @@ Annealing then picks among the splits that fit, so the result isn't always the l
 - A window only gets `no_room` if each search for a fit with it answered that there's none. A search that ran out of work, had over 14 windows or only guessed never gives that answer, unless a quick sum of the minimum sizes does.
 - The order that the search and the counts are given is just the one above, and never puts each of two windows left of the other. Nothing else about a window is changed, and one with no slight overlap counts as it was given.
 - Input that's accepted has a screen, no two screens or two windows with one name, and no screens that overlap.
+- No layout is printed if the input has a parked frame.
 
 The proofs stop at the C module, whose answer is only checked on each call for its length and for naming attached screens. They also stop at the records that are handed to the JSON encoder, and say nothing of the table. They don't show that the program finishes without a panic.
 
@@ -96,4 +99,4 @@ The proofs stop at the C module, whose answer is only checked on each call for i
 - That up to three windows of lower rank don't displace any on a tight screen of up to 22 that were all shown. The claims alone would allow `not_found` for any window but the first.
 - That the disturbance is low. Four windows are compared with every possible tree, and a screen whose frames are already its nested splits stays as it is.
 - The C module's assignment and grid, the measure of disturbance, the count of pairs out of order, and what's printed. test/rules.py works those out again for the built program, with up to three screens and 3,000 windows. It checks the JSON pixel by pixel, and the table against the JSON.
-- Reading the input, the messages and the exit codes.
+- Reading the input, the messages and the exit codes, and that good input isn't refused.

@@ -32,9 +32,15 @@ pub fn Window.fits_in(self, rect: Rect) -> Bool {
   @min_width <= rect.width and @min_height <= rect.height
 }
 
+// Some systems report a minimized window with its x and y both here, and not where it stood.
+const parking_place = -32000
+
+fn Window.is_parked(self) -> Bool { @frame.x == parking_place and @frame.y == parking_place }
+
 pub data Desktop is Json { screens: List<Screen>, windows: List<Window> }
 
 pub type Problem =
+  | parked_window(Text)
   | no_screens
   | repeated_screen(Text)
   | repeated_window(Text)
@@ -43,6 +49,10 @@ pub type Problem =
 pub Problem is Shown {
   fn text(self) -> LogLine {
     match self {
+      :parked_window(name) => {
+        advice: LogLine = "give the frame that it has when restored, or leave it out"
+        "the window {name} is parked at -32000,-32000: {advice}"
+      }
       :no_screens => "there has to be at least one screen"
       :repeated_screen(name) => "two screens are named {name}"
       :repeated_window(name) => "two windows are named {name}"
@@ -92,6 +102,10 @@ pub fn parse(input: [u8]) -> Desktop {
   }
 
   desktop = json.decode_strict<Desktop>(input)
+  if desktop.windows.first_where(window => window.is_parked()) is some(window) {
+    fail Problem.parked_window(window.name)
+  }
+
   if desktop.screens.is_empty() { fail Problem.no_screens }
   if first_repeat(desktop.screens.map(screen => screen.name)) is some(name) {
     fail Problem.repeated_screen(name)
