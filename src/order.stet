@@ -24,8 +24,11 @@ pub spec fn was_left_of(a: Rect, b: Rect, windows: [Window]) -> Bool {
 // or 0 for any other neighbor.
 fn overhang_into(frame: Rect, neighbor: Rect) -> Length {
   columns = frame.right() - neighbor.x
-  is_slight = columns <= max_slight_overlap and 2 * columns < min(frame.width, neighbor.width)
-  if is_slight and frame.overlaps(neighbor) { columns } else { 0 }
+
+  // Every pair of windows comes here, and this turns nearly all of them away in one test.
+  if not (0 < columns <= max_slight_overlap) { return 0 }
+  is_slight = 2 * columns < min(frame.width, neighbor.width) and frame.overlaps(neighbor)
+  if is_slight { columns } else { 0 }
 }
 
 fn overhang(frame: Rect, windows: [Window]) -> Length {
