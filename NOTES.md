@@ -1,11 +1,7 @@
 # Notes
 
 ## Open questions about the spec
-- **Does "left of" allow stacking?** We say no. A window that was left of another has to be wholly left of it afterward. Six windows in a row therefore stay six columns, and some are minimized if their minimum widths don't fit, even where two rows of three would hold them.
 - **Should frames that only overlap at a corner count as a slight overlap?** We say yes, as the ticket's rule does. But a bottom border reaches into the row below, so two rows that were split a few columns apart get an order that they wouldn't have without borders. Take four tiles on 1920x1080, split at column 970 above and 960 below, with 7-pixel borders at the sides and bottom. The upper split can no longer be right of the lower one, so if each window needs all of its tile, one is minimized. The alternative is to ask for more than 32 shared rows too.
-- **May a window be minimized when a fit exists but is hard to find?** The spec only minimizes windows that can't all fit. We stop after some seconds and say `not_found`, and the lower priorities go too. From 16 windows, a fit that needs new rows and has no pixel to spare is missed more often than not. With 14, one is missed now and then. The alternative is a longer wait, which has no useful bound.
-- **May a small window of low priority stay when a larger one of higher priority has no room?** We say no: the spec minimizes the lowest priorities, so the small one goes too. The exception is a window that's too large for its screen even alone. It's minimized whatever its priority, and takes no others with it.
-- **What is disturbance?** The spec gives no measure. README.md gives ours.
 
 ## Rules that must always hold
 1. The visible windows cover each occupied screen's usable area exactly: no pixel is bare, none is covered twice, and nothing sticks out.
@@ -19,6 +15,10 @@
 9. No layout is ever printed for a desktop with a parked frame.
 
 ## Other rules
+- "Left of" doesn't allow stacking. Six windows in a row stay six columns, and some are minimized if their minimum widths don't fit, even where two rows of three would hold them.
+- A small window of low priority goes when one of higher priority has no room. The exception is a window that's too large for its screen even alone. It's minimized whatever its priority, and takes no others with it.
+- The search stops after a fixed allowance of work, and has to say `not_found` when it gives up. The lower priorities then go too, though a fit may exist. From 16 windows, a fit that needs new rows and has no pixel to spare is missed more often than not. With 14, one is missed now and then.
+- Disturbance is measured as README.md says.
 - Whether two frames slightly overlap goes by their widths as given, even if one of them counts as ending earlier because of a third.
 - To fit means to fit in nested splits. Five windows that only fit as a pinwheel don't.
 - Windows that don't fit by themselves may fit along with others, which fill the holes that their order leaves. A window is only minimized for lack of room if no windows of lower rank could make it fit without breaking rule 5.
