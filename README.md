@@ -52,7 +52,7 @@ A window was left of another if it counts as ending at or before the column wher
 
 Some window managers count an invisible border in each frame, so that snapped windows overlap, as in examples/borders.json. Two frames **slightly overlap** if they have a pixel in common, and the columns that they share number 32 at most and are fewer than half the width of each. A window counts as ending where the leftmost of those that it slightly overlaps on its right begins, or else where its frame ends. Every window in the input is a neighbor, whichever screen it goes to and whether or not it's shown.
 
-**A wider overlap means no order,** so those two windows may be swapped or stacked, and the output doesn't count it. Nor do frames slightly overlap if they share columns but no pixel. The choice of screen and the percentages of disturbance use the frames as given.
+**A wider overlap means no order,** so those two windows may be swapped or stacked, and the output doesn't count it. Frames that share columns but no pixel don't slightly overlap. The choice of screen and the percentages of disturbance use the frames as given.
 
 ## Output
 
@@ -82,7 +82,7 @@ Annealing then picks among the splits that fit, so the result isn't always the l
 - Each window that was read is in exactly one screen's plan, on the screen that the C module chose and with the cell that it gave. There it's either shown or minimized, and the JSON's `splits` is built with each one's own name and its own rectangle or reason.
 - `too_large` is given to just the windows that are too large for their screen. `outranked` is given to just the others that have a lower priority than one that's `no_room` or `not_found`.
 - A window only gets `no_room` if each search for a fit with it answered that there's none. A search that ran out of work, had over 14 windows or only guessed never gives that answer, unless a quick sum of the minimum sizes does.
-- The order that the search and the counts are given is just the one above, and never puts each of two windows left of the other. Nothing else about a window is changed, and one with no slight overlap counts as it was given.
+- Which window was left of which is worked out just as defined above, and two windows are never each left of the other. A window with no slight overlap counts as it was given. That the search asks for no more order than this is only tested.
 - Input that's accepted has a screen, no two screens or two windows with one name, and no screens that overlap.
 - No layout is printed if the input has a parked frame.
 
