@@ -1,28 +1,32 @@
 # Notes
 
 ## Open questions about the spec
-- **Should frames that only overlap at a corner count as a slight overlap?** We say yes, as the ticket's rule does. But a bottom border reaches into the row below, so two rows that were split a few columns apart get an order that they wouldn't have without borders. Take four tiles on 1920x1080, split at column 970 above and 960 below, with 7-pixel borders at the sides and bottom. The upper split can no longer be right of the lower one, so if each window needs all of its tile, one is minimized. The alternative is to ask for more than 32 shared rows too.
+None.
 
 ## Rules that must always hold
 1. The visible windows cover each occupied screen's usable area exactly: no pixel is bare, none is covered twice, and nothing sticks out.
 2. No window is made smaller than its minimum size.
-3. A window that was left of another, counting slight overlaps as README.md defines them, is wholly left of it afterward, if both are visible on one screen.
+3. A window that was left of another, counting slight overlaps as README.md defines them, is wholly left of it afterward, if both are visible on one screen. On a screen where `--wrap` gained a window, it's wholly left of it or wholly above it.
 4. No window is lost. Each is either shown or named as minimized, on the screen that the old C module assigned it to.
 5. A window is never minimized while one of lower priority is visible on its screen, unless it's too large for that screen.
-6. Nothing is minimized when all of a screen's windows can fit. Where the search can't settle that, the output says so. It never misses a fit that the old grid shows.
+6. Nothing is minimized when all of a screen's windows can fit. Where the search can't settle that, the output says so. It never misses a fit that the old grid shows, nor with `--wrap` one that plain rows show.
 7. The reason that's given for a minimized window is true, as README.md defines it.
 8. Where no frames slightly overlap, a window was left of another just if its frame ended at or before the column where the other's began.
 9. No layout is ever printed for a desktop with a parked frame.
+10. `--wrap` never minimizes a window that's shown without it, and only changes a screen's rectangles to show more windows.
 
 ## Other rules
-- "Left of" doesn't allow stacking. Six windows in a row stay six columns, and some are minimized if their minimum widths don't fit, even where two rows of three would hold them.
+- Without `--wrap`, "left of" doesn't allow stacking. Six windows in a row stay six columns, and some are minimized if their minimum widths don't fit, even where two rows of three would hold them.
 - A small window of low priority goes when one of higher priority has no room. The exception is a window that's too large for its screen even alone. It's minimized whatever its priority, and takes no others with it.
 - The search stops after a fixed allowance of work, and has to say `not_found` when it gives up. The lower priorities then go too, though a fit may exist. From 16 windows, a fit that needs new rows and has no pixel to spare is missed more often than not. With 14, one is missed now and then.
 - Disturbance is measured as README.md says.
 - Whether two frames slightly overlap goes by their widths as given, even if one of them counts as ending earlier because of a third.
+- An overlap at only a corner counts as a slight overlap, though it can cost a window on a screen with no room to spare.
 - To fit means to fit in nested splits. Five windows that only fit as a pinwheel don't.
 - Windows that don't fit by themselves may fit along with others, which fill the holes that their order leaves. A window is only minimized for lack of room if no windows of lower rank could make it fit without breaking rule 5.
 - Among windows of equal priority, those earlier in the input are kept first. A later one still stays if there's room for it.
+- A layout made without `--wrap` needn't be in reading order, since a window may be in a lower row than one that it stays left of. If no wrapped layout holds those windows, `--wrap` gains nothing there.
+- `--wrap` can change a reason on a screen that it otherwise leaves alone. `no_room` becomes `not_found` if the search for a wrapped layout gave up.
 - A minimized window isn't moved to another screen, even one with room.
 - A newly attached screen stays empty unless the assignment sends a window there. A screen whose windows are all too large for it is left bare.
 - The distance to a screen is the gap across plus the gap down. A window that's equally close to two screens goes to the one that's listed first.
