@@ -21,10 +21,13 @@ fn Cut.wish(self, start: Int, end: Int) -> Int {
 // A tree as seen along one axis. `edges` has each pane's two lines.
 type Outline { axis: Axis, spacing: Spacing, cuts: List<Cut>, edges: List<(Line, Line)> }
 
+// A wrapped scene's order is kept by the tree itself, wherever its splits go.
+fn needs_fences(scene: Scene, axis: Axis) -> Bool { axis is :across and not scene.is_wrapped }
+
 fn Outline.new(scene: Scene, tree: Tree, axis: Axis) -> Outline {
   var outline = Outline {
     axis,
-    spacing: if axis is :across { Spacing.with_fences(scene) } else { Spacing() },
+    spacing: if needs_fences(scene, axis) { Spacing.with_fences(scene) } else { Spacing() },
     cuts: [],
     edges: List.filled(scene.panes.size, (start_line, end_line)),
   }
@@ -39,7 +42,7 @@ fn Outline.add(edit self, scene: Scene, tree: Tree, start: Line, end: Line) -> D
       pane = scene.panes[index]
       @edges[index] = (start, end)
       @spacing.keep_apart(start, end, pane.minimum(@axis))
-      if @axis is :across { @spacing.keep_in_order(scene, index, start, end) }
+      if needs_fences(scene, @axis) { @spacing.keep_in_order(scene, index, start, end) }
       Demand { least: pane.minimum(@axis), earlier: max(pane.earlier.length(@axis), 1) }
     }
     :split(axis, first_tree, second_tree) if axis == @axis => {
@@ -72,8 +75,27 @@ fn Outline.spans(self, area: Rect) -> List<(Int, Int)>? {
   })
 }
 
+// Returns the lowest of a tree's panes and the greatest of their left counts, or none if the tree
+// isn't in reading order.
+fn reading_span(scene: Scene, tree: Tree) -> (Size, Size)? {
+  match tree {
+    :leaf(pane) => (pane, scene.panes[pane].left_count)
+    :split(_, first, second) => {
+      (first_lowest, first_left_count) = try reading_span(scene, first)
+      (second_lowest, second_left_count) = try reading_span(scene, second)
+      if second_lowest < first_left_count { return none }
+      (min(first_lowest, second_lowest), max(first_left_count, second_left_count))
+    }
+  }
+}
+
+fn breaks_reading_order(scene: Scene, tree: Tree) -> Bool {
+  scene.is_wrapped and reading_span(scene, tree) is none
+}
+
 // Returns each pane's rectangle, or none if no positions keep the minimum sizes and the order.
 pub fn place(scene: Scene, tree: Tree) -> List<Rect>? {
+  if breaks_reading_order(scene, tree) { return none }
   rows = try Outline(scene, tree, :down).spans(scene.area)
   columns = try Outline(scene, tree, :across).spans(scene.area)
   List.filled_by(
@@ -84,6 +106,7 @@ pub fn place(scene: Scene, tree: Tree) -> List<Rect>? {
 
 // Returns the least length that the tree needs along an axis, or none if it can't keep the order.
 pub fn least_length(scene: Scene, tree: Tree, axis: Axis) -> Int? {
+  if breaks_reading_order(scene, tree) { return none }
   enough = scene.panes.sum(pane => Int(pane.minimum(axis)))
   latest = try Outline(scene, tree, axis).spacing.latest(enough)
   enough - latest[start_line]

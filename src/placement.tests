@@ -48,3 +48,23 @@ test "a tiling has the splits' positions, and the windows' own indexes" {
   scene = scene_of(screen, [window(Rect(30, 0, 10, 9)), window(Rect(0, 0, 30, 9))])
   expect tiling(scene, row(0, 1)) == :split(:across, 75, :window(1), :window(0))
 }
+
+test "a wrapped pair can be side by side or stacked, but not swapped" {
+  windows = [window(Rect(0, 0, 300, 9)), window(Rect(900, 0, 100, 9))]
+  scene = scene_of(screen, windows, is_wrapped: true)
+  expect place(scene, row(0, 1)) == [Rect(0, 0, 75, 100), Rect(75, 0, 25, 100)]
+  expect place(scene, :split(:down, :leaf(0), :leaf(1)))
+    == [Rect(0, 0, 100, 50), Rect(0, 50, 100, 50)]
+
+  swapped = Tree.split(each(Axis.all), :leaf(1), :leaf(0))
+  expect place(scene, swapped) is none
+  expect least_length(scene, swapped, :across) is none
+}
+
+test "reading order goes by the splits, even where a pane would be wholly left of the other" {
+  frames = [Rect(0, 50, 30, 50), Rect(0, 0, 70, 50), Rect(70, 0, 30, 50), Rect(30, 50, 70, 50)]
+  windows = frames.map(frame => window(frame))
+  rows = Tree.split(:down, row(1, 2), row(0, 3))
+  expect place(scene_of(screen, windows), rows) is not none
+  expect place(scene_of(screen, windows, is_wrapped: true), rows) is none
+}

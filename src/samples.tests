@@ -29,8 +29,8 @@ pub const pinwheel = [
 
 pub const corner = Rect(3, 0, 1, 1)
 
-pub fn scene_of(area: Rect, windows: [Window]) -> Scene {
-  Scene(area, windows, List.filled_by(windows.size, index => Size(index)))
+pub fn scene_of(area: Rect, windows: [Window], is_wrapped: Bool = false) -> Scene {
+  Scene(area, windows, List.filled_by(windows.size, index => Size(index)), is_wrapped)
 }
 
 // Cuts an area into `count` rectangles by random nested splits. The largest is cut each time.

@@ -17,10 +17,16 @@ pub fn Pane.minimum(self, axis: Axis) -> Pixels {
 
 // Panes are in the order of where their windows count as ending, which is why one count can say
 // which are left of each.
-pub type Scene { pub readonly area: Rect, pub readonly panes: List<Pane> }
+pub type Scene {
+  pub readonly area: Rect,
+  pub readonly panes: List<Pane>,
+  // In a wrapped scene, a pane that was left of another has to be on the left or the upper side of
+  // the split that parts them. Otherwise it has to be wholly left of it.
+  pub readonly is_wrapped: Bool,
+}
 
 // `chosen` has indexes into `windows`.
-pub fn Scene.new(area: Rect, windows: [Window], chosen: [Size]) -> Scene {
+pub fn Scene.new(area: Rect, windows: [Window], chosen: [Size], is_wrapped: Bool = false) -> Scene {
   require not chosen.is_empty()
 
   order = chosen.sorted_by(index => (windows[index].counted_end(), index))
@@ -34,7 +40,7 @@ pub fn Scene.new(area: Rect, windows: [Window], chosen: [Size]) -> Scene {
     left_count: members.partition_point(other => other.was_left_of(members[at])),
   })
 
-  Scene { area, panes }
+  Scene { area, panes, is_wrapped }
 }
 
 // Returns the panes' indexes among all of the screen's windows.
@@ -60,5 +66,5 @@ pub fn Scene.is_plainly_overfull(self) -> Bool {
     if pixels_left < 0 { return true }
   }
 
-  @chain_lengths(pane => pane.min_width).any(width => width > @area.width)
+  not @is_wrapped and @chain_lengths(pane => pane.min_width).any(width => width > @area.width)
 }
