@@ -16,7 +16,7 @@ pub type Shapes = List<Extent>
 
 pub type Bounds {
   pub readonly allows_holes: Bool,  // Whether the panes may leave some of the screen bare.
-  screen: Extent,
+  pub readonly screen: Extent,
   shapes: List<Shapes>,   // For each group.
   left_of: List<Group>,   // For each group, the panes that were left of any of its own.
   leftmost: List<Group>,  // For each group, its panes that had none of the others to their left.
@@ -37,7 +37,13 @@ fn add_shape(edit shapes: Shapes, new: Extent) {
 
 // Adds the shapes of a split to `shapes`. Side by side, only a shorter shape for the taller part
 // can help, so one pass over both lists is enough. The same goes for the wider part of a stack.
-pub fn Bounds.add_split(self, edit shapes: Shapes, axis: Axis, first: [Extent], second: [Extent]) {
+pub fn add_split(
+  edit shapes: Shapes,
+  axis: Axis,
+  first: [Extent],
+  second: [Extent],
+  screen: Extent,
+) {
   var i = 0, j = 0
   while i < first.size and j < second.size {
     a = if axis is :across { first[i] } else { first[first.size - 1 - i] }
@@ -47,7 +53,7 @@ pub fn Bounds.add_split(self, edit shapes: Shapes, axis: Axis, first: [Extent], 
       :down => Extent { width: max(a.width, b.width), height: a.height + b.height }
     }
 
-    if both.width > @screen.width or both.height > @screen.height { return }
+    if both.width > screen.width or both.height > screen.height { return }
     add_shape(edit shapes, both)
     is_first_limiting = if axis is :across { a.height > b.height } else { a.width > b.width }
     if is_first_limiting { i += 1 } else { j += 1 }
@@ -73,11 +79,11 @@ fn Bounds.shapes_from_parts(self, whole: Group) -> Shapes {
   while first > whole - first {
     second = whole - first
     if @allows(:across, first, second) or @allows(:across, second, first) {
-      @add_split(edit shapes, :across, @shapes[first], @shapes[second])
+      add_split(edit shapes, :across, @shapes[first], @shapes[second], @screen)
     }
 
     if @allows(:down, first, second) {
-      @add_split(edit shapes, :down, @shapes[first], @shapes[second])
+      add_split(edit shapes, :down, @shapes[first], @shapes[second], @screen)
     }
 
     first = next_part(first, whole)

@@ -2,7 +2,7 @@
 //
 // It starts with all of the panes in one group, and splits groups until each is a single pane. It
 // turns back as soon as the bounds or the order rule out what it has so far.
-import ./bounds { Bounds, Group, Shapes, first_pane, has_pane, next_part, pane_count }
+import ./bounds { Bounds, Group, Shapes, add_split, first_pane, has_pane, next_part, pane_count }
 import ./effort { Effort }
 import ./geometry { Axis }
 import ./scene { Scene }
@@ -45,7 +45,7 @@ fn Draft.shapes(self, bounds: Bounds) -> Shapes {
     :open(open) => copy bounds.shapes_of(open.group)
     :split(axis, first, second) => {
       var shapes = Shapes()
-      bounds.add_split(edit shapes, axis, first.shapes(bounds), second.shapes(bounds))
+      add_split(edit shapes, axis, first.shapes(bounds), second.shapes(bounds), bounds.screen)
       shapes
     }
   }

@@ -129,3 +129,19 @@ fn flagged(windows: [Window], flags: [Bool]) -> List<Window> {
 
   chosen
 }
+
+// Says whether nested splits in reading order hold the windows.
+pub fn can_all_wrap(area: Rect, windows: [Window]) -> Bool {
+  if not has_minimums(area, windows) { return false }
+  for choice in 1..(1 << windows.size) - 1 {
+    var parts = [List<Window>(), List<Window>()]
+    for index, window in windows { parts[(choice >> index) % 2].push(window) }
+    if parts[0].any(a => parts[1].any(b => ends_before(b.frame, a.frame))) { continue }
+    for (left_or_upper, other) in halves(area) {
+      if not has_minimums(other, parts[1]) { continue }
+      if can_all_wrap(left_or_upper, parts[0]) and can_all_wrap(other, parts[1]) { return true }
+    }
+  }
+
+  windows.size == 1
+}
