@@ -23,6 +23,7 @@ pub fn Rect.overlaps(self, other: Rect) -> Bool {
 }
 
 pub fn Rect.is_left_of(self, other: Rect) -> Bool { @right() <= other.x }
+pub fn Rect.is_above(self, other: Rect) -> Bool { @bottom() <= other.y }
 
 // A split `across` puts its parts side by side, and one `down` puts the first above the second.
 pub type Axis = across | down

@@ -1,5 +1,5 @@
 // A finished layout of one screen, and the rules that it keeps. The search only proposes a Tiling,
-// and nothing that it proposes reaches the user except through Layout.new.
+// and nothing that it proposes reaches the user except through Layout.new or Layout.wrapped.
 import ./desktop { Window }
 import ./geometry { Axis, Length, Rect }
 
@@ -38,6 +38,11 @@ spec fn stays_left(a: Window, a_place: Place, b: Window, b_place: Place) -> Bool
   }
 }
 
+spec fn stays_left_or_above(a: Window, a_place: Place, b: Window, b_place: Place) -> Bool {
+  stays_left(a, a_place, b, b_place)
+    or (a_place is :shown(upper) and b_place is :shown(lower) and upper.y + upper.height <= lower.y)
+}
+
 spec fn is_too_large(window: Window, area: Rect) -> Bool {
   window.min_width > area.width or window.min_height > area.height
 }
@@ -64,6 +69,7 @@ pub type Layout {
   pub readonly area: Rect,
   pub readonly windows: List<Window>,
   pub readonly places: List<Place>,
+  pub readonly gained: List<Size>,  // The windows that are only shown because it's wrapped.
 }
   // Every window is either shown or minimized.
   claim @places.size == @windows.size
@@ -75,8 +81,14 @@ pub type Layout {
   }
   claim every i in 0..@windows.size { has_its_minimum(@windows[i], @places[i]) }
   claim every i in 0..@windows.size, j in 0..@windows.size {
-    stays_left(@windows[i], @places[i], @windows[j], @places[j])
+    stays_left_or_above(@windows[i], @places[i], @windows[j], @places[j])
       and yields_fairly(@area, @windows[i], @places[i], @windows[j], @places[j])
+  }
+  // Only a layout that gained a window may put one above another that it was left of.
+  claim if @gained.is_empty() {
+    every i in 0..@windows.size, j in 0..@windows.size {
+      stays_left(@windows[i], @places[i], @windows[j], @places[j])
+    }
   }
   // A window that could be shown alone only gives way if one that ranks ahead of it is shown. So a
   // screen is only bare if all of its windows are too large for it.
@@ -123,10 +135,19 @@ fn Tiling.show(self, area: Rect, edit places: List<Place>) {
   }
 }
 
-fn may_pair(area: Rect, a: Window, a_place: Place, b: Window, b_place: Place) -> Bool {
+fn may_pair(
+  area: Rect,
+  a: Window,
+  a_place: Place,
+  b: Window,
+  b_place: Place,
+  is_wrapped: Bool,
+) -> Bool {
   :shown(b_rect) = b_place else return true
   match a_place {
-    :shown(a_rect) => a_rect.is_left_of(b_rect) or not a.was_left_of(b)
+    :shown(a_rect) => {
+      a_rect.is_left_of(b_rect) or not a.was_left_of(b) or (is_wrapped and a_rect.is_above(b_rect))
+    }
     :minimized(_) => a.priority <= b.priority or not a.fits_in(area)
   }
 }
@@ -139,7 +160,7 @@ fn may_minimize(area: Rect, windows: [Window], places: [Place], i: Size) -> Bool
   }
 }
 
-fn keeps_rules(area: Rect, windows: [Window], places: [Place]) -> Bool {
+fn keeps_rules(area: Rect, windows: [Window], places: [Place], is_wrapped: Bool = false) -> Bool {
   require places.size == windows.size
   claim if result {
     every i in 0..windows.size { has_its_minimum(windows[i], places[i]) }
@@ -147,7 +168,8 @@ fn keeps_rules(area: Rect, windows: [Window], places: [Place]) -> Bool {
 
   claim if result {
     every i in 0..windows.size, j in 0..windows.size {
-      stays_left(windows[i], places[i], windows[j], places[j])
+      stays_left_or_above(windows[i], places[i], windows[j], places[j])
+        and (is_wrapped or stays_left(windows[i], places[i], windows[j], places[j]))
         and yields_fairly(area, windows[i], places[i], windows[j], places[j])
     }
   }
@@ -165,7 +187,7 @@ fn keeps_rules(area: Rect, windows: [Window], places: [Place]) -> Bool {
       places[i] is :shown(_) or may_minimize(area, windows, places, i)
     })
     and every i in 0..windows.size, j in 0..windows.size {
-      may_pair(area, windows[i], places[i], windows[j], places[j])
+      may_pair(area, windows[i], places[i], windows[j], places[j], is_wrapped)
     }
 }
 
@@ -209,16 +231,8 @@ fn mark_outranked(windows: [Window], edit places: List<Place>, cutoff: Int) {
   }
 }
 
-// `ruled_out` has the windows that the search showed there's no room for.
-pub fn Layout.new(area: Rect, windows: [Window], ruled_out: [Size], tiling: Tiling?) -> Layout {
-  claim result.area == area and result.windows == windows
-  claim every i in 0..windows.size {
-    if found_no_room(result.places[i]) {
-      (result.places[i] is :minimized(:no_room)) == ruled_out.has(i)
-    }
-  }
-
-  var places = List.filled_by(windows.size, index => {
+fn all_minimized(area: Rect, windows: [Window], ruled_out: [Size]) -> List<Place> {
+  List.filled_by(windows.size, index => {
     Place.minimized(
       if not windows[index].fits_in(area) {
         :too_large
@@ -229,12 +243,70 @@ pub fn Layout.new(area: Rect, windows: [Window], ruled_out: [Size], tiling: Tili
       }
     )
   })
+}
 
+// `ruled_out` has the windows that the search showed there's no room for.
+pub fn Layout.new(area: Rect, windows: [Window], ruled_out: [Size], tiling: Tiling?) -> Layout {
+  claim result.area == area and result.windows == windows and result.gained.is_empty()
+  claim every i in 0..windows.size {
+    if found_no_room(result.places[i]) {
+      (result.places[i] is :minimized(:no_room)) == ruled_out.has(i)
+    }
+  }
+
+  var places = all_minimized(area, windows, ruled_out)
   if tiling is some(splits) { splits.show(area, edit places) }
   mark_outranked(windows, edit places, highest_left_out(windows, places))
   if not keeps_rules(area, windows, places) {
     panic("the search proposed a layout that breaks a rule")
   }
 
-  Layout { area, windows, places }
+  Layout { area, windows, places, gained: [] }
+}
+
+// Shows the windows that `earlier` does, just where it does.
+fn show_as_in(earlier: [Place], edit places: List<Place>) {
+  require places.size == earlier.size
+
+  for index, place in earlier {
+    if place is :shown(_) { places[index] = place }
+  }
+}
+
+fn newly_shown(earlier: [Place], places: [Place]) -> List<Size> {
+  require places.size == earlier.size
+
+  var indexes = List<Size>()
+  for index, place in places {
+    if place is :shown(_) and earlier[index] is :minimized(_) { indexes.push(index) }
+  }
+
+  indexes
+}
+
+// Returns what wrapping makes of a layout. `tiling` has to show all of its windows and more, and is
+// none if no window was gained. `ruled_out` has those that no wrapped layout has room for.
+pub fn Layout.wrapped(self, ruled_out: [Size], tiling: Tiling?) -> Layout {
+  require @gained.is_empty()
+
+  // If the first search gave up on a window, there may be room for it without wrapping.
+  settled = ruled_out.filter(index => @places[index] is not :minimized(:not_found))
+  var places = all_minimized(@area, @windows, settled)
+  match tiling {
+    some(splits) => splits.show(@area, edit places)
+    none => show_as_in(@places, edit places)
+  }
+
+  mark_outranked(@windows, edit places, highest_left_out(@windows, places))
+  gained = newly_shown(@places, places)
+  lost = newly_shown(places, @places)
+  if not lost.is_empty() or (tiling is not none and gained.is_empty()) {
+    panic("a wrapped layout has to show every window that was shown, and more")
+  }
+
+  if not keeps_rules(@area, @windows, places, is_wrapped: not gained.is_empty()) {
+    panic("the search proposed a wrapped layout that breaks a rule")
+  }
+
+  Layout { area: @area, windows: @windows, places, gained }
 }

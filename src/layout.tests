@@ -42,3 +42,30 @@ test "a window only has no room if the search ruled it out" {
   expect Layout(screen, windows, ruled_out, :window(0)).places
     == [:shown(screen), :minimized(reason), :minimized(:outranked)]
 }
+
+fn allows_wrapped(a: Rect, b: Rect) -> Bool {
+  keeps_rules(screen, windows, [:shown(a), :shown(b), hidden], is_wrapped: true)
+}
+
+test "the check lets a wrapped window go above one that it was left of, but not below or right" {
+  expect allows_wrapped(Rect(0, 0, 30, 40), Rect(30, 0, 70, 40))
+  expect allows_wrapped(Rect(0, 0, 100, 20), Rect(0, 20, 100, 40))
+  expect not allows_wrapped(Rect(70, 0, 30, 21), Rect(0, 20, 70, 40))
+  expect not allows_wrapped(Rect(0, 40, 100, 20), Rect(0, 0, 100, 40))
+}
+
+test "a wrapped layout names what it gained, and a window that was outranked gets its own reason" {
+  wrapped =
+    Layout(screen, windows, [1], :window(0)).wrapped([2], :split(:down, 20, :window(0), :window(1)))
+  expect wrapped.places == [:shown(Rect(10, 20, 100, 20)), :shown(Rect(10, 40, 100, 40)), hidden]
+  expect wrapped.gained == [1]
+}
+
+test "with no gain the rectangles stay, and there's only no room if both searches said so" {
+  (is_plainly_out, is_wrapped_out) = (each(true, false), each(true, false))
+  wrapped = Layout(screen, windows, if is_plainly_out { [1] } else { [] }, :window(0))
+    .wrapped(if is_wrapped_out { [1] } else { [] }, none)
+  reason = if is_plainly_out and is_wrapped_out { Reason.no_room } else { :not_found }
+  expect wrapped.places == [:shown(screen), :minimized(reason), :minimized(:outranked)]
+  expect wrapped.gained.is_empty()
+}
