@@ -108,7 +108,10 @@ fn visible(area: Rect, windows: [Window]) -> List<Bool> {
 
 // Says for each window why it should be minimized, or none if it should be visible.
 pub fn reasons(area: Rect, windows: [Window]) -> List<Reason?> {
-  flags = visible(area, windows)
+  reasons_for(area, windows, visible(area, windows))
+}
+
+fn reasons_for(area: Rect, windows: [Window], flags: [Bool]) -> List<Reason?> {
   left_out = flagged(windows, flags.map(flag => not flag)).filter(each => can_all_fit(area, [each]))
   List.filled_by(windows.size, index => {
     if flags[index] { return none }
@@ -144,4 +147,18 @@ pub fn can_all_wrap(area: Rect, windows: [Window]) -> Bool {
   }
 
   windows.size == 1
+}
+
+// The same as `reasons`, with --wrap. `plainly_visible` says which windows are shown without it.
+pub fn wrapped_reasons(area: Rect, windows: [Window], plainly_visible: [Bool]) -> List<Reason?> {
+  var flags = copy plainly_visible, missed: Int? = none
+  for index in List.filled_by(windows.size, at => at).sorted_by(at => -windows[at].priority) {
+    window = windows[index]
+    if flags[index] or not has_minimums(area, [window]) { continue }
+    if missed is some(priority) and priority != window.priority { break }
+    flags[index] = can_all_wrap(area, flagged(windows, flags) + [window])
+    if not flags[index] { missed = window.priority }
+  }
+
+  reasons_for(area, windows, flags)
 }

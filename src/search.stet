@@ -4,7 +4,7 @@ import ./desktop { Window }
 import ./effort { Effort }
 import ./exhaustive
 import ./geometry { Rect }
-import ./layout { Layout }
+import ./layout { Layout, Tiling }
 import ./placement
 import ./scene { Scene }
 import ./sketch
@@ -42,10 +42,15 @@ fn find_fit(scene: Scene, grown: Tree?, edit effort: Effort) -> Outcome {
 }
 
 // The windows to show, with a tree that fits them.
-data Choice { scene: Scene, tree: Tree }
+pub data Choice { scene: Scene, tree: Tree }
+
+pub fn Choice.least_disturbing(self) -> Tiling {
+  tree = anneal.least_disturbing(@scene, @tree)
+  placement.tiling(@scene, tree) else panic("a tree that was found has to fit")
+}
 
 // Returns the windows that could be shown alone, from the highest priority down.
-fn candidates(area: Rect, windows: [Window]) -> List<Size> {
+pub fn candidates(area: Rect, windows: [Window]) -> List<Size> {
   var indexes = List<Size>()
   for index, window in windows {
     if window.fits_in(area) { indexes.push(index) }
@@ -183,10 +188,6 @@ pub fn arrange(area: Rect, windows: [Window], steps: Size = fitting_steps) -> La
   }
 
   var ruled_out = List<Size>()
-  tiling = choose(area, windows, steps, edit ruled_out).map(choice => {
-    tree = anneal.least_disturbing(choice.scene, choice.tree)
-    placement.tiling(choice.scene, tree) else panic("a tree that was found has to fit")
-  })
-
+  tiling = choose(area, windows, steps, edit ruled_out).map(choice => choice.least_disturbing())
   Layout(area, windows, ruled_out, tiling)
 }

@@ -1,0 +1,50 @@
+// Shows more of a screen's windows than a layout does, if wrapping them into rows makes room.
+import ./effort { Effort }
+import ./layout { Layout }
+import ./scene { Scene }
+import ./search { Choice, candidates }
+import ./tree { Outcome }
+import ./wrapped_fit
+
+// What one screen may spend on finding wrapped fits, which comes to a second or so.
+const wrapping_steps = 50_000_000
+
+fn find_fit(scene: Scene, edit effort: Effort) -> Outcome {
+  if scene.is_plainly_overfull() { return :impossible }
+  wrapped_fit.find(scene, edit effort)
+}
+
+// Tries the minimized windows one at a time, and returns none if it gains none. It adds to
+// `ruled_out` those that it shows there's no room for.
+//
+// A wrapped layout is still one if a window leaves it. So unlike in a plain layout, later windows
+// can never help one to fit.
+fn gain(plain: Layout, steps: Size, edit ruled_out: List<Size>) -> Choice? {
+  ranked = candidates(plain.area, plain.windows)
+  var kept = ranked.filter(index => plain.places[index] is :shown(_))
+  var waiting = ranked.filter(index => plain.places[index] is :minimized(_))
+  var choice: Choice? = none, effort = Effort(steps)
+  while not waiting.is_empty() {
+    index = waiting.remove(0)
+    scene = Scene(plain.area, plain.windows, kept + [index], is_wrapped: true)
+    match find_fit(scene, edit effort) {
+      :found(tree) => {
+        kept.push(index)
+        choice = Choice { scene, tree }
+        continue
+      }
+      :impossible => ruled_out.push(index)
+      :gave_up => {}
+    }
+
+    waiting.retain(other => plain.windows[other].priority == plain.windows[index].priority)
+  }
+
+  choice
+}
+
+pub fn show_more(plain: Layout, steps: Size = wrapping_steps) -> Layout {
+  var ruled_out = List<Size>()
+  tiling = gain(plain, steps, edit ruled_out).map(choice => choice.least_disturbing())
+  plain.wrapped(ruled_out, tiling)
+}

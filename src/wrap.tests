@@ -1,0 +1,78 @@
+import random
+import ./desktop { Window }
+import ./geometry { Rect }
+import ./layout { Place, Reason }
+import ./model
+import ./order
+import ./samples { tight, window }
+import ./search
+
+const screen = Rect(0, 0, 100, 100)
+
+// The frame of the nth window in a row.
+fn slot(n: Int) -> Rect { Rect(100 * n, 0, 100, 100) }
+
+fn places(windows: [Window]) -> List<Place> { show_more(search.arrange(screen, windows)).places }
+
+fn reasons(layout: Layout) -> List<Reason?> {
+  layout.places.map(place => if place is :minimized(reason) { some(reason) } else { none })
+}
+
+test "a row that's too wide wraps, past a window that's too large" {
+  expect places([window(slot(0), 60, 1, 3), window(slot(1), 101, 1, 2), window(slot(2), 60, 1, 1)])
+    == [:shown(Rect(0, 0, 100, 50)), :minimized(:too_large), :shown(Rect(0, 50, 100, 50))]
+}
+
+test "once a window isn't kept, only the others of its priority are tried" {
+  windows = [
+    window(slot(0), 100, 50, 2),
+    window(slot(1), 60, 60, 1),
+    window(slot(2), 1, 1, 1),
+    window(slot(3), 1, 1, 0),
+  ]
+  expect reasons(show_more(search.arrange(screen, windows))) == [none, :no_room, none, :outranked]
+}
+
+test "windows that only fit out of reading order stay as they are, and none is gained" {
+  // Each row has a window that was left of one in the other, so neither can be read first.
+  bricks = [
+    Rect(0, 0, 20, 45),
+    Rect(20, 0, 60, 45),
+    Rect(80, 0, 20, 45),
+    Rect(0, 45, 50, 45),
+    Rect(50, 45, 50, 45),
+  ]
+  plain = search.arrange(screen, bricks.map(tile => tight(tile)) + [window(slot(1))])
+  expect reasons(plain) == [none, none, none, none, none, :no_room]
+  expect show_more(plain).places == plain.places
+}
+
+// Frames are a few columns wide, so many are in order, and some by a slight overlap.
+fn small_windows(edit rng: random.Rng) -> List<Window> {
+  List.filled_by(rng.between(2, 7), _ => {
+    frame = Rect(rng.below(16), rng.below(4), rng.between(1, 6), rng.between(1, 4))
+    window(frame, rng.between(1, 5), rng.between(1, 1 + rng.below(3)), rng.below(3))
+  })
+}
+
+test "it gains just the windows that a search of every pixel does" (seed: u64) {
+  var rng = random.new(seed)
+  area = Rect(0, 0, rng.between(4, 6), rng.between(2, 5))
+  windows = small_windows(edit rng)
+  plain = search.arrange(area, order.with_overhangs(windows))
+  wrapped = show_more(plain)
+  counted = windows.map(each => model.as_counted(each, windows))
+  expect reasons(wrapped)
+    == model.wrapped_reasons(area, counted, reasons(plain).map(why => why is none))
+}
+
+test "a search for a wrapped layout that gives up says so" {
+  plain = search.arrange(screen, [window(slot(0), 60, 60), window(slot(1), 60, 60)])
+  expect reasons(show_more(plain)) == [none, :no_room]
+  expect reasons(show_more(plain, steps: 0)) == [none, :not_found]
+}
+
+test "a window that the plain search gave up on stays not found" {
+  plain = search.arrange(screen, List.filled(5, window(screen, 40, 40)), steps: 100)
+  expect reasons(show_more(plain)) == [none, none, none, none, :not_found]
+}
