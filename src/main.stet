@@ -1,4 +1,4 @@
-// retile [--json] [FILE]
+// retile [--json] [--wrap] [FILE]
 //
 // Reads a desktop's screens and windows, and prints where each window should go.
 import cli
@@ -12,6 +12,7 @@ import ./report
 data Options {
   file: cli.File?,
   json: Bool,  // print JSON in place of a table
+  wrap: Bool,  // wrap windows into rows, in reading order, where that shows more of them
 }
 
 Options is cli.Cli { file as "FILE" }
@@ -33,8 +34,8 @@ fn read_desktop(file: cli.File?) -> desktop.Desktop {
 fn main() -> u8 {
   options = cli.read<Options>("retile") catch e { return cli.report(e) }
   input = read_desktop(options.file) catch e { return io.report(2, "retile: {e}") }
-  plans = plan.for_desktop(input)
-  output = if options.json { report.as_json(plans) } else { report.as_text(plans) }
+  plans = plan.for_desktop(input, options.wrap)
+  output = if options.json { report.as_json(plans, options.wrap) } else { report.as_text(plans) }
   io.write_stdout(output) catch e { return io.report(3, "retile: the output is incomplete: {e}") }
   0
 }

@@ -1,5 +1,5 @@
 // These tests run the real main, and the real C module, on a simulated machine.
-import server/scenarios { CommandResult, run_command, start_command }
+import server/scenarios { CommandResult, run_command, start_command, write_file }
 import ./desktop { Desktop, Screen, Window }
 import ./geometry { Rect }
 
@@ -9,6 +9,8 @@ const three_screens: [u8] = embed "../examples/three_screens.json"
 const three_screens_report: [u8] = embed "../examples/three_screens.txt"
 const borders: [u8] = embed "../examples/borders.json"
 const borders_report: [u8] = embed "../examples/borders.txt"
+const wrapped: [u8] = embed "../examples/wrapped.json"
+const wrapped_report: [u8] = embed "../examples/wrapped.txt"
 
 fn with_tool(scene: fn()) {
   scenarios.run(main, autostart: false, files: [("in", undocked.utf8_lossy())], scene)
@@ -235,5 +237,252 @@ test "just the desktops with a parked frame are refused, and the first is named"
     } else {
       expect outcome.exit_code == 0 and outcome.stdout.starts_with("Screen laptop")
     }
+  })
+}
+
+test "--wrap names the windows that it gained, in the order of the input" with scenarios {
+  with_tool(() => {
+    expect run_command("--wrap", input: wrapped)
+      == CommandResult { stdout: wrapped_report.utf8_lossy() }
+  })
+}
+
+test "without --wrap, nothing wraps and the JSON doesn't mention it" with scenarios {
+  with_tool(() => {
+    printed = `{"screens":[{"name":"laptop","usable":{"x":0,"y":30,"width":1920,"height":1050},`
+      + `"splits":{"shown":[{"name":"editor","frame":{"x":0,"y":30,"width":1920,"height":1050}}],`
+      + `"minimized":[{"name":"chat","reason":"outranked"},{"name":"mail","reason":"no_room"}],`
+      + `"disturbance":{"percent":0,"moved_percent":0,"resized_percent":0,`
+      + `"pairs_out_of_order":0,"below_minimum":0,"minimized":2}},`
+      + `"grid":{"shown":[{"name":"editor","frame":{"x":0,"y":30,"width":960,"height":525}},`
+      + `{"name":"chat","frame":{"x":960,"y":30,"width":960,"height":525}},`
+      + `{"name":"mail","frame":{"x":0,"y":555,"width":1920,"height":525}}],`
+      + `"minimized":[],`
+      + `"disturbance":{"percent":446,"moved_percent":76,"resized_percent":370,`
+      + `"pairs_out_of_order":3,"below_minimum":2,"minimized":0}}}]}`
+    expect run_command("--json", input: wrapped) == CommandResult { stdout: "{printed}\n" }
+  })
+}
+
+test "the help describes --wrap" with scenarios {
+  with_tool(() => {
+    expect run_command("--help").stdout.contains("--wrap  wrap windows into rows")
+  })
+}
+
+const below_panel = Rect(0, 30, 1920, 1050)
+
+fn sized(name: Str, frame: Rect, min_width: Int, min_height: Int, priority: Int = 0) -> Window {
+  Window { name, frame, min_width, min_height, priority }
+}
+
+test "one column wraps beside a full-height editor" with scenarios {
+  with_tool(() => {
+    windows = [
+      sized("editor", Rect(-1920, 0, 1920, 1080), 1200, 700, 9),
+      sized("browser", Rect(1920, 0, 1280, 1440), 720, 600, 5),
+      sized("chat", Rect(3200, 0, 1280, 1440), 720, 450, 1),
+    ]
+    printed = """
+      Screen laptop, 1920x1050 at 0,30
+
+      window              splits               old grid
+      editor              1200x1050 at 0,30    960x525 at 0,30
+      browser             720x600 at 1200,30   960x525 at 960,30
+      chat                720x450 at 1200,630  1920x525 at 0,555
+
+      disturbance         208%                 328%
+        from moving       33%                  39%
+        from resizing     175%                 289%
+      pairs out of order  1                    2
+      below minimum size  0                    2
+      minimized           0                    0
+
+      Wrapped to show chat.
+
+      """
+    write_file("in", on_laptop(windows, below_panel))
+    expect run_command("--wrap in") == CommandResult { stdout: printed }
+  })
+}
+
+test "the notices of wrapping come first, and the reasons go by what's still minimized"
+    with scenarios {
+  with_tool(() => {
+    windows = [
+      sized("video", Rect(4480, 0, 2560, 1440), 2000, 1100, 10),
+      sized("editor", Rect(1920, 0, 2560, 1440), 1200, 550, 9),
+      sized("browser", Rect(-1920, 0, 1920, 1080), 1200, 500, 7),
+      sized("mail", Rect(0, 30, 1400, 1050), 1000, 600, 5),
+      sized("clock", Rect(1400, 30, 200, 100), 200, 100, 1),
+    ]
+    printed = """
+      Screen laptop, 1920x1050 at 0,30
+
+      window              splits             old grid
+      video               minimized          640x525 at 0,30
+      editor              1920x550 at 0,530  640x525 at 640,30
+      browser             1920x500 at 0,30   640x525 at 1280,30
+      mail                minimized          960x525 at 0,555
+      clock               minimized          960x525 at 960,555
+
+      disturbance         317%               743%
+        from moving       51%                72%
+        from resizing     266%               671%
+      pairs out of order  1                  9
+      below minimum size  0                  4
+      minimized           3                  0
+
+      Wrapped to show browser.
+      Minimized video: its minimum size is larger than the screen.
+      Minimized mail: no splits fit it in with the windows kept before it.
+      Minimized clock: a window of higher priority was left out.
+
+      """
+    expect run_command("--wrap", input: on_laptop(windows, below_panel))
+      == CommandResult { stdout: printed }
+  })
+}
+
+test "a screen that gains no window keeps its rectangles" with scenarios {
+  with_tool(() => {
+    windows = [
+      sized("mail", Rect(-1920, 0, 1920, 1080), 1000, 525),
+      sized("browser", Rect(0, 30, 1920, 1050), 1200, 525),
+      sized("editor", Rect(1920, 0, 2560, 1440), 920, 1050),
+    ]
+    printed = """
+      Screen laptop, 1920x1050 at 0,30
+
+      window              splits               old grid
+      mail                1000x1050 at 0,30    960x525 at 0,30
+      browser             minimized            960x525 at 960,30
+      editor              920x1050 at 1000,30  1920x525 at 0,555
+
+      disturbance         77%                  200%
+        from moving       14%                  40%
+        from resizing     63%                  160%
+      pairs out of order  0                    2
+      below minimum size  0                    3
+      minimized           1                    0
+
+      Minimized browser: no splits fit it in with the windows kept before it.
+
+      """
+    expect run_command("--wrap", input: on_laptop(windows, below_panel))
+      == CommandResult { stdout: printed }
+  })
+}
+
+test "a window isn't kept if it only fits out of reading order" with scenarios {
+  with_tool(() => {
+    windows = [
+      sized("mail", Rect(-1920, 0, 1920, 1080), 960, 450, 9),
+      sized("editor", Rect(0, 30, 1920, 1050), 1400, 600, 5),
+      sized("chat", Rect(1920, 0, 2560, 1440), 960, 450, 1),
+    ]
+    printed = """
+      Screen laptop, 1920x1050 at 0,30
+
+      window              splits             old grid
+      mail                1920x450 at 0,30   960x525 at 0,30
+      editor              1920x600 at 0,480  960x525 at 960,30
+      chat                minimized          1920x525 at 0,555
+
+      disturbance         251%               200%
+        from moving       49%                40%
+        from resizing     202%               160%
+      pairs out of order  1                  2
+      below minimum size  0                  1
+      minimized           1                  0
+
+      Wrapped to show editor.
+      Minimized chat: no splits fit it in with the windows kept before it.
+
+      """
+    expect run_command("--wrap", input: on_laptop(windows, below_panel))
+      == CommandResult { stdout: printed }
+  })
+}
+
+test "four snapped windows with borders wrap in the least disturbing way" with scenarios {
+  with_tool(() => {
+    windows = [
+      sized("notes", Rect(953, 0, 974, 1087), 960, 525),
+      sized("mail", Rect(-1927, 0, 974, 1087), 960, 525),
+      sized("editor", Rect(-7, 0, 974, 1087), 960, 525),
+      sized("chat", Rect(-967, 0, 974, 1087), 960, 525),
+    ]
+    printed = """
+      Screen laptop, 1920x1050 at 0,30
+
+      window              splits              old grid
+      notes               960x525 at 960,555  960x525 at 0,30
+      mail                960x525 at 0,30     960x525 at 960,30
+      editor              960x525 at 960,30   960x525 at 0,555
+      chat                960x525 at 0,555    960x525 at 960,555
+
+      disturbance         235%                273%
+        from moving       37%                 75%
+        from resizing     198%                198%
+      pairs out of order  2                   6
+      below minimum size  0                   0
+      minimized           0                   0
+
+      Wrapped to show editor.
+      Wrapped to show chat.
+
+      """
+    expect run_command("--wrap", input: on_laptop(windows, below_panel))
+      == CommandResult { stdout: printed }
+  })
+}
+
+test "with --wrap, each screen's JSON says what it was wrapped for" with scenarios {
+  with_tool(() => {
+    screens: List<Screen> = [
+      Screen { name: "laptop", usable: Rect(0, 30, 1920, 1050) },
+      Screen { name: "projector", usable: Rect(1920, 0, 1280, 720) },
+      Screen { name: "tablet", usable: Rect(3200, 0, 1024, 768) },
+    ]
+    windows: List<Window> = [
+      Window { ..sized("mail", Rect(-1920, 0, 1920, 1080), 1200, 450, 1), screen: "left" },
+      Window { ..sized("editor", Rect(0, 30, 1920, 1050), 1200, 600, 9), screen: "laptop" },
+      Window { ..sized("slides", Rect(1920, 0, 800, 720), 800, 300), screen: "projector" },
+      Window { ..sized("notes", Rect(2720, 0, 480, 720), 480, 300), screen: "projector" },
+    ]
+    printed = `{"screens":[{"name":"laptop","usable":{"x":0,"y":30,"width":1920,"height":1050},`
+      + `"splits":{"shown":[{"name":"mail","frame":{"x":0,"y":30,"width":1920,"height":450}},`
+      + `{"name":"editor","frame":{"x":0,"y":480,"width":1920,"height":600}}],`
+      + `"minimized":[],"wrapped_for":["mail"],`
+      + `"disturbance":{"percent":251,"moved_percent":49,"resized_percent":202,`
+      + `"pairs_out_of_order":1,"below_minimum":0,"minimized":0}},`
+      + `"grid":{"shown":[{"name":"mail","frame":{"x":0,"y":30,"width":960,"height":1050}},`
+      + `{"name":"editor","frame":{"x":960,"y":30,"width":960,"height":1050}}],`
+      + `"minimized":[],`
+      + `"disturbance":{"percent":2,"moved_percent":1,"resized_percent":1,`
+      + `"pairs_out_of_order":0,"below_minimum":2,"minimized":0}}},`
+      + `{"name":"projector","usable":{"x":1920,"y":0,"width":1280,"height":720},`
+      + `"splits":{"shown":[{"name":"slides","frame":{"x":1920,"y":0,"width":800,"height":720}},`
+      + `{"name":"notes","frame":{"x":2720,"y":0,"width":480,"height":720}}],`
+      + `"minimized":[],"wrapped_for":[],`
+      + `"disturbance":{"percent":0,"moved_percent":0,"resized_percent":0,`
+      + `"pairs_out_of_order":0,"below_minimum":0,"minimized":0}},`
+      + `"grid":{"shown":[{"name":"slides","frame":{"x":1920,"y":0,"width":640,"height":720}},`
+      + `{"name":"notes","frame":{"x":2560,"y":0,"width":640,"height":720}}],`
+      + `"minimized":[],`
+      + `"disturbance":{"percent":35,"moved_percent":6,"resized_percent":29,`
+      + `"pairs_out_of_order":0,"below_minimum":1,"minimized":0}}},`
+      + `{"name":"tablet","usable":{"x":3200,"y":0,"width":1024,"height":768},`
+      + `"splits":{"shown":[],`
+      + `"minimized":[],"wrapped_for":[],`
+      + `"disturbance":{"percent":0,"moved_percent":0,"resized_percent":0,`
+      + `"pairs_out_of_order":0,"below_minimum":0,"minimized":0}},`
+      + `"grid":{"shown":[],`
+      + `"minimized":[],`
+      + `"disturbance":{"percent":0,"moved_percent":0,"resized_percent":0,`
+      + `"pairs_out_of_order":0,"below_minimum":0,"minimized":0}}}]}`
+    expect run_command("--json --wrap", input: json.encode(Desktop { screens, windows }))
+      == CommandResult { stdout: "{printed}\n" }
   })
 }

@@ -8,6 +8,7 @@ import ./layout { Layout, Place }
 import ./legacy { Assignment, Legacy, WindowRecord }
 import ./order
 import ./search
+import ./wrap
 
 // `grid` has a cell for each of the layout's windows, which are in the order of the input.
 pub data ScreenPlan { name: Text, splits: Layout, grid: List<Rect> }
@@ -45,17 +46,17 @@ spec fn sent_to<T: Exact>(screen: Int, items: [T], assignments: [Assignment]) ->
   if last.screen == screen and at < items.size { earlier + [items[at]] } else { earlier }
 }
 
-spec fn keeps_order(splits: Layout, everyone: [Window]) -> Bool {
+spec fn keeps_order(splits: Layout, everyone: [Window], may_wrap: Bool) -> Bool {
   every i in 0..splits.windows.size, j in 0..splits.windows.size {
     if order.was_left_of(splits.windows[i].frame, splits.windows[j].frame, everyone)
         and splits.places[i] is :shown(left)
         and splits.places[j] is :shown(right) {
-      left.x + left.width <= right.x
+      left.x + left.width <= right.x or (may_wrap and left.y + left.height <= right.y)
     }
   }
 }
 
-pub fn for_desktop(desktop: Desktop) -> List<ScreenPlan> {
+pub fn for_desktop(desktop: Desktop, may_wrap: Bool = false) -> List<ScreenPlan> {
   spec counted = order.with_overhangs(desktop.windows)
 
   // Each screen gets a layout of its own usable area.
@@ -88,8 +89,9 @@ pub fn for_desktop(desktop: Desktop) -> List<ScreenPlan> {
     result.sum(plan => plan.splits.windows.count_of(window)) == counted.count_of(window)
   }
 
-  // A window that was left of another is wholly left of it, if both show on one screen.
-  claim every plan in result { keeps_order(plan.splits, desktop.windows) }
+  // A window that was left of another is wholly left of it, if both show on one screen. With
+  // wrapping, it may be wholly above it instead.
+  claim every plan in result { keeps_order(plan.splits, desktop.windows, may_wrap) }
 
   assignments = Legacy.assign_and_tile(
     desktop.screens.map(screen => screen.usable),
@@ -110,9 +112,10 @@ pub fn for_desktop(desktop: Desktop) -> List<ScreenPlan> {
       grid.push(assignment.cell)
     }
 
+    plain = search.arrange(screen.usable, windows)
     plans.push(ScreenPlan {
       name: screen.name,
-      splits: search.arrange(screen.usable, windows),
+      splits: if may_wrap { wrap.show_more(plain) } else { plain },
       grid,
     })
   }

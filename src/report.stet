@@ -23,11 +23,16 @@ fn comparison(layouts: [Disturbance]) -> List<List<Text>> {
   ]
 }
 
+fn gained_names(layout: Layout) -> List<Text> {
+  layout.gained.map(index => layout.windows[index].name)
+}
+
 fn screen_text(plan: ScreenPlan) -> Text {
   heading = "Screen {printable(plan.name)}, {rect_text(plan.splits.area)}"
   if plan.splits.windows.is_empty() { return "{heading}: no windows\n" }
 
   var rows: List<List<Text>> = [["window", "splits", "old grid"]], notices = ""
+  for name in gained_names(plan.splits) { notices.add("Wrapped to show {printable(name)}.\n") }
   for index, window in plan.splits.windows {
     place = match plan.splits.places[index] {
       :shown(rect) => rect_text(rect)
@@ -54,6 +59,7 @@ data MinimizedWindow { name: Text, reason: Reason }
 data LayoutReport {
   shown: List<ShownWindow> = [],
   minimized: List<MinimizedWindow> = [],
+  wrapped_for: List<Text>? = none,
   disturbance: Disturbance,
 }
 
@@ -75,7 +81,7 @@ spec fn minimized_among(count: Int, layout: Layout) -> [(Text, Reason)] {
   earlier + [(layout.windows[count - 1].name, reason)]
 }
 
-fn screen_report(plan: ScreenPlan) -> ScreenReport {
+fn screen_report(plan: ScreenPlan, may_wrap: Bool) -> ScreenReport {
   claim result.name == plan.name and result.usable == plan.splits.area
 
   // Each window is listed once, with its own rectangle or its own reason.
@@ -97,9 +103,10 @@ fn screen_report(plan: ScreenPlan) -> ScreenReport {
     }
   }
 
+  if may_wrap { splits.wrapped_for = gained_names(plan.splits) }
   ScreenReport { name: plan.name, usable: plan.splits.area, splits, grid }
 }
 
-pub fn as_json(plans: [ScreenPlan]) -> Text {
-  json.encode(Report { screens: plans.map(screen_report) }) + "\n"
+pub fn as_json(plans: [ScreenPlan], may_wrap: Bool = false) -> Text {
+  json.encode(Report { screens: plans.map(plan => screen_report(plan, may_wrap)) }) + "\n"
 }

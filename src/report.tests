@@ -34,3 +34,13 @@ test "a search that gave up is reported in both forms" {
   expect as_text(plans).ends_with("\n\nMinimized e: the search gave up before it found room.\n")
   expect as_json(plans).contains(`"minimized":[{"name":"e","reason":"not_found"}]`)
 }
+
+test "the name of a window that was gained can't control the terminal" {
+  windows: List<Window> = [
+    Window { name: "a", frame: area, min_width: 9 },
+    Window { name: "b\u{1b}[2J", frame: Rect(9, 0, 9, 9) },
+  ]
+  desktop = Desktop { screens: [Screen { name: "lid", usable: area }], windows }
+  expect as_text(plan.for_desktop(desktop, may_wrap: true))
+    .ends_with("\n\nWrapped to show b\u{fffd}[2J.\n")
+}

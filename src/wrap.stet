@@ -26,7 +26,7 @@ fn gain(plain: Layout, steps: Size, edit ruled_out: List<Size>) -> Choice? {
   var choice: Choice? = none, effort = Effort(steps)
   while not waiting.is_empty() {
     index = waiting.remove(0)
-    scene = Scene(plain.area, plain.windows, kept + [index], is_wrapped: true)
+    scene = Scene(plain.area, plain.windows, copy kept + [index], is_wrapped: true)
     match find_fit(scene, edit effort) {
       :found(tree) => {
         kept.push(index)
