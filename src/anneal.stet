@@ -49,7 +49,7 @@ fn changes_per_run(scene: Scene) -> Int {
   min(500 * scene.panes.size * scene.panes.size, 3_000_000 / steps_per_change(scene))
 }
 
-fn disturbance_of(scene: Scene, tree: Tree) -> F64? {
+pub fn disturbance_of(scene: Scene, tree: Tree) -> F64? {
   rects = try placement.place(scene, tree)
   var sum = 0.0
   for index, pane in scene.panes {

@@ -1,25 +1,9 @@
 import ./effort { Effort }
 import ./exhaustive
-import ./geometry { Axis, Rect }
-import ./samples { scene_of, window }
+import ./geometry { Rect }
+import ./samples { all_trees, scene_of, window }
 
 const screen = Rect(0, 0, 1920, 1080)
-
-fn all_trees(panes: [Size]) -> List<Tree> {
-  if panes is [pane] { return [:leaf(pane)] }
-  var trees = List<Tree>()
-  for choice in 1..(1 << panes.size) - 1 {
-    var parts = [List<Size>(), List<Size>()]
-    for index, pane in panes { parts[(choice >> index) % 2].push(pane) }
-    for first in all_trees(parts[0]) {
-      for second in all_trees(parts[1]) {
-        for axis in Axis.all { trees.push(:split(axis, copy first, copy second)) }
-      }
-    }
-  }
-
-  trees
-}
 
 fn random_scene(count: Int, edit rng: random.Rng) -> Scene {
   scene_of(screen, List.filled_by(count, _ => {

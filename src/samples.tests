@@ -3,6 +3,7 @@ import random
 import ./desktop { Window }
 import ./geometry { Axis, Rect }
 import ./scene { Scene }
+import ./tree { Tree }
 
 pub fn window(frame: Rect, min_width: Int = 1, min_height: Int = 1, priority: Int = 0) -> Window {
   Window { name: "window", frame, min_width, min_height, priority }
@@ -47,4 +48,20 @@ pub fn random_tiles(area: Rect, count: Int, edit rng: random.Rng) -> List<Rect> 
 
   rng.shuffle(edit tiles)
   tiles
+}
+
+pub fn all_trees(panes: [Size]) -> List<Tree> {
+  if panes is [pane] { return [:leaf(pane)] }
+  var trees = List<Tree>()
+  for choice in 1..(1 << panes.size) - 1 {
+    var parts = [List<Size>(), List<Size>()]
+    for index, pane in panes { parts[(choice >> index) % 2].push(pane) }
+    for first in all_trees(parts[0]) {
+      for second in all_trees(parts[1]) {
+        for axis in Axis.all { trees.push(:split(axis, copy first, copy second)) }
+      }
+    }
+  }
+
+  trees
 }

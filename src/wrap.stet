@@ -1,6 +1,7 @@
 // Shows more of a screen's windows than a layout does, if wrapping them into rows makes room.
+import ./anneal
 import ./effort { Effort }
-import ./layout { Layout }
+import ./layout { Layout, Tiling }
 import ./scene { Scene }
 import ./search { Choice, candidates }
 import ./tree { Outcome }
@@ -8,6 +9,9 @@ import ./wrapped_fit
 
 // What one screen may spend on finding wrapped fits, which comes to a second or so.
 const wrapping_steps = 50_000_000
+
+// What it may then spend on drawing others to compare.
+const drawing_steps = 8_000_000
 
 fn find_fit(scene: Scene, edit effort: Effort) -> Outcome {
   if scene.is_plainly_overfull() { return :impossible }
@@ -43,8 +47,19 @@ fn gain(plain: Layout, steps: Size, edit ruled_out: List<Size>) -> Choice? {
   choice
 }
 
+// Few changes to a tight tree keep the reading order, so annealing seldom gets from rows to
+// columns. It starts from the best of many trees instead.
+fn least_disturbing(choice: Choice) -> Tiling {
+  scene = choice.scene
+  var effort = Effort(drawing_steps)
+  trees = wrapped_fit.draw(scene, 500 * scene.panes.size, edit effort) + [choice.tree]
+  tree = trees.min_by(each => anneal.disturbance_of(scene, each) else panic("each tree fits"))
+    else panic("there's at least one tree")
+  Choice { scene, tree }.least_disturbing()
+}
+
 pub fn show_more(plain: Layout, steps: Size = wrapping_steps) -> Layout {
   var ruled_out = List<Size>()
-  tiling = gain(plain, steps, edit ruled_out).map(choice => choice.least_disturbing())
+  tiling = gain(plain, steps, edit ruled_out).map(least_disturbing)
   plain.wrapped(ruled_out, tiling)
 }

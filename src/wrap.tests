@@ -1,10 +1,11 @@
 import random
 import ./desktop { Window }
+import ./disturbance
 import ./geometry { Rect }
 import ./layout { Place, Reason }
 import ./model
 import ./order
-import ./samples { tight, window }
+import ./samples { all_trees, random_tiles, scene_of, tight, window }
 import ./search
 
 const screen = Rect(0, 0, 100, 100)
@@ -75,4 +76,32 @@ test "a search for a wrapped layout that gives up says so" {
 test "a window that the plain search gave up on stays not found" {
   plain = search.arrange(screen, List.filled(5, window(screen, 40, 40)), steps: 100)
   expect reasons(show_more(plain)) == [none, none, none, none, :not_found]
+}
+
+test "six tight windows from a row become columns, which disturbs them less than rows" {
+  windows = List.filled_by(6, n => window(slot(n), 30, 50))
+  expect show_more(search.arrange(Rect(0, 0, 90, 100), windows)).places
+    == List.filled_by(6, n => Place.shown(Rect(30 * (n / 2), 50 * (n % 2), 30, 50)))
+}
+
+test "it finds the least disturbing of all the wrapped trees of five snapped windows" {
+  var rng = random.new(u64(each(0..20))), effort = Effort(wrapping_steps)
+  area = Rect(0, 0, 1920, 1050)
+  windows = random_tiles(Rect(0, 0, 5760, 1080), 5, edit rng)
+    .map(tile => window(tile, rng.between(300, 1000), rng.between(200, 550)))
+  scene = scene_of(area, windows, is_wrapped: true)
+  costs = all_trees([0, 1, 2, 3, 4]).filter_map(tree => anneal.disturbance_of(scene, tree))
+  :found(tree) = wrapped_fit.find(scene, edit effort) else {
+    expect costs.is_empty()
+    return
+  }
+
+  wrapped =
+    Layout(area, windows, [], :window(0)).wrapped([], least_disturbing(Choice { scene, tree }))
+  cost = scene.panes.sum(pane => {
+    :shown(rect) = wrapped.places[pane.window] else panic("they all fit")
+    disturbance.of_window(pane.earlier, rect, area)
+  })
+
+  expect cost == costs.min_by(each => each)
 }

@@ -2,12 +2,15 @@
 //
 // Reading order asks nothing of a split's two parts once their panes are chosen. So the room that a
 // group needs follows exactly from the room that its parts need, and there's no backtracking.
+import random
 import ./bounds { Extent, Group, Shapes, add_split, first_pane, has_pane, next_part, pane_count }
 import ./effort { Effort }
 import ./exhaustive { max_panes }
-import ./geometry { Axis }
+import ./geometry { Axis, Rect }
 import ./scene { Scene }
 import ./tree { Outcome, Tree }
+
+fn all_panes(scene: Scene) -> Group { (1 << scene.panes.size) - 1 }
 
 // Returns the parts of a group that can go on a split's left or upper side.
 fn first_parts(scene: Scene, whole: Group) -> List<Group> {
@@ -73,29 +76,42 @@ fn Table.work_out(edit self, scene: Scene, whole: Group, edit effort: Effort) ->
   true
 }
 
-fn is_within(shape: Extent, room: Extent) -> Bool {
-  shape.width <= room.width and shape.height <= room.height
-}
-
-// One of the group's shapes has to be within `room`.
-fn Table.tree(self, scene: Scene, whole: Group, room: Extent) -> Tree {
-  if pane_count(whole) == 1 { return :leaf(first_pane(whole)) }
-  for axis in Axis.all {
-    for first in first_parts(scene, whole) {
-      for shape in @shapes[first].filter(each => is_within(each, room)) {
-        rest = match axis {
-          :across => Extent { ..room, width: room.width - shape.width }
-          :down => Extent { ..room, height: room.height - shape.height }
-        }
-
-        if @shapes[whole - first].any(each => is_within(each, rest)) {
-          return :split(axis, @tree(scene, first, shape), @tree(scene, whole - first, rest))
-        }
-      }
-    }
+// Returns the table for all of a scene's panes, or none if that's too much work.
+fn full_table(scene: Scene, edit effort: Effort) -> Table? {
+  if scene.panes.size > max_panes or not effort.spend(1 << scene.panes.size) { return none }
+  var known = Table(scene)
+  if scene.panes.size > 1 and not known.work_out(scene, all_panes(scene), edit effort) {
+    return none
   }
 
-  panic("each of a group's shapes came from one of its splits")
+  known
+}
+
+// Returns the least of a room's length that a group needs, or none if it doesn't fit there.
+fn Table.least_length(self, group: Group, room: Rect, axis: Axis) -> Int? {
+  fitting =
+    @shapes[group].filter(shape => shape.width <= room.width and shape.height <= room.height)
+  if axis is :across { fitting.first()?.width } else { fitting.last()?.height }
+}
+
+// Draws any of a group's trees that fit in a room. There has to be one.
+fn Table.draw(self, scene: Scene, whole: Group, room: Rect, edit rng: random.Rng) -> Tree {
+  if pane_count(whole) == 1 { return :leaf(first_pane(whole)) }
+  var splits =
+    first_parts(scene, whole).flat_map(first => [(first, Axis.across), (first, Axis.down)])
+  loop {
+    (first, axis) = splits.swap_remove(rng.below(splits.size))
+    second = whole - first
+    earliest = @least_length(first, room, axis) else continue
+    latest = room.length(axis) - (@least_length(second, room, axis) else continue)
+    if earliest > latest { continue }
+    (first_room, second_room) = room.cut(axis, rng.between(earliest, latest))
+    return :split(
+      axis,
+      @draw(scene, first, first_room, edit rng),
+      @draw(scene, second, second_room, edit rng),
+    )
+  }
 }
 
 // Each pane has to fit the screen alone.
@@ -103,10 +119,20 @@ pub fn find(scene: Scene, edit effort: Effort) -> Outcome {
   // A search that was cut short gives up, and nothing else does but one that's too large to begin.
   claim (result is :gave_up) == (scene.panes.size > max_panes or Effort.spend returned false)
 
-  if scene.panes.size > max_panes or not effort.spend(1 << scene.panes.size) { return :gave_up }
-  var known = Table(scene)
-  whole = (1 << scene.panes.size) - 1
-  if not known.is_known[whole] and not known.work_out(scene, whole, edit effort) { return :gave_up }
-  if known.shapes[whole].is_empty() { return :impossible }
-  :found(known.tree(scene, whole, known.screen))
+  known = full_table(scene, edit effort) else return :gave_up
+  if known.shapes[all_panes(scene)].is_empty() { return :impossible }
+  var rng = random.new(0)
+  :found(known.draw(scene, all_panes(scene), scene.area, edit rng))
+}
+
+// Draws `count` trees that fit a scene, or fewer if that's too much work. There has to be one.
+pub fn draw(scene: Scene, count: Size, edit effort: Effort) -> List<Tree> {
+  known = full_table(scene, edit effort) else return []
+  steps_per_tree = 4 * first_parts(scene, all_panes(scene)).size
+  var trees = List<Tree>(), rng = random.new(0)
+  while trees.size < count and effort.spend(steps_per_tree) {
+    trees.push(known.draw(scene, all_panes(scene), scene.area, edit rng))
+  }
+
+  trees
 }
