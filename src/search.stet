@@ -17,7 +17,7 @@ const fitting_steps = 200_000_000
 // Roughly what it takes to set up a scene and try the quick guesses on it.
 const steps_per_pane = 100
 
-fn guess_fit(scene: Scene) -> Tree? {
+pub fn guess_fit(scene: Scene) -> Tree? {
   traced = sketch.traced(scene)
   if placement.place(scene, traced) is not none { return traced }
   packed = sketch.packed(scene)

@@ -1,4 +1,5 @@
 // Quick guesses at a tree for a scene. Any of them may turn out not to fit.
+import ./desktop { Window }
 import ./geometry { Axis }
 import ./scene { Scene }
 import ./tree { Tree }
@@ -91,4 +92,26 @@ pub fn grid(scene: Scene) -> Tree {
 
   columns = (leaves.size - 1).isqrt() + 1
   joined(:down, leaves.chunks(columns).map(row => joined(:across, row)))
+}
+
+// Fills rows like lines of text, by the frames' left edges. It's always in reading order and fits
+// the screen's width, but may be too tall. `windows` has all of the screen's.
+pub fn plain_rows(scene: Scene, windows: [Window]) -> Tree {
+  // The panes' own frames are scaled, which can make a tie of two edges that differed.
+  order = List
+    .filled_by(scene.panes.size, pane => Size(pane))
+    .sorted_by(pane => (windows[scene.panes[pane].window].frame.x, scene.panes[pane].window))
+
+  var rows = List<List<Tree>>(), width_left = 0
+  for pane in order {
+    if scene.panes[pane].min_width > width_left {
+      rows.push([])
+      width_left = scene.area.width
+    }
+
+    rows[rows.size - 1].push(:leaf(pane))
+    width_left -= scene.panes[pane].min_width
+  }
+
+  joined(:down, rows.map(row => joined(:across, row)))
 }

@@ -2,13 +2,40 @@
 import ./anneal
 import ./effort { Effort }
 import ./layout { Layout, Tiling }
+import ./placement
 import ./scene { Scene }
 import ./search { Choice, candidates }
-import ./tree { Outcome }
+import ./sketch
+import ./tree { Outcome, Tree }
 import ./wrapped_fit
 
 // What one screen may spend on finding wrapped fits, which comes to a second or so.
 const wrapping_steps = 50_000_000
+
+fn guess_fit(scene: Scene, plain: Layout) -> Tree? {
+  if search.guess_fit(scene) is some(tree) { return tree }
+  rows = sketch.plain_rows(scene, plain.windows)
+  if placement.place(scene, rows) is not none { rows } else { none }
+}
+
+// Gains as many of the top ranks at once as a guess will hold. It tries them all first, whatever
+// that costs, so a fit that plain rows show is never missed.
+fn head_start(plain: Layout, shown: [Size], waiting: [Size]) -> Choice? {
+  var choice: Choice? = none, fewest = 0, most = waiting.size, count = most
+  while fewest < most {
+    scene = Scene(plain.area, plain.windows, shown + waiting[..count], is_wrapped: true)
+    if guess_fit(scene, plain) is some(tree) {
+      choice = Choice { scene, tree }
+      fewest = count
+    } else {
+      most = count - 1
+    }
+
+    count = (fewest + most + 1) / 2
+  }
+
+  choice
+}
 
 // What it may then spend on drawing others to compare.
 const drawing_steps = 8_000_000
@@ -27,7 +54,12 @@ fn gain(plain: Layout, steps: Size, edit ruled_out: List<Size>) -> Choice? {
   ranked = candidates(plain.area, plain.windows)
   var kept = ranked.filter(index => plain.places[index] is :shown(_))
   var waiting = ranked.filter(index => plain.places[index] is :minimized(_))
-  var choice: Choice? = none, effort = Effort(steps)
+  var choice = head_start(plain, kept, waiting), effort = Effort(steps)
+  if choice is some(start) {
+    waiting.remove_range(0, start.scene.panes.size - kept.size)
+    kept = start.scene.members()
+  }
+
   while not waiting.is_empty() {
     index = waiting.remove(0)
     scene = Scene(plain.area, plain.windows, copy kept + [index], is_wrapped: true)

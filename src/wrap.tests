@@ -105,3 +105,44 @@ test "it finds the least disturbing of all the wrapped trees of five snapped win
 
   expect cost == costs.min_by(each => each)
 }
+
+// How many windows are shown if wrapping starts from the first alone. This leaves out the time that
+// it takes to arrange them well.
+fn count_kept(area: Rect, windows: [Window], steps: Size = wrapping_steps) -> Int {
+  var ruled_out = List<Size>()
+  gain(Layout(area, windows, [], :window(0)), steps, edit ruled_out)?.scene.panes.size else 1
+}
+
+fn plain_rows_height(windows: [Window], width: Int) -> Int {
+  var top = 0, bottom = 0, x = 0
+  for each in windows.sorted_by(other => other.frame.x) {
+    if x + each.min_width > width {
+      top = bottom
+      x = 0
+    }
+
+    x += each.min_width
+    bottom = max(bottom, top + each.min_height)
+  }
+
+  bottom
+}
+
+type WindowCount = Int where 1 <= it <= 200
+
+test "every window is kept if plain rows just hold them, even with no effort to spend" (
+  count: WindowCount,
+  seed: u64,
+) {
+  var rng = random.new(seed)
+
+  // Many left edges are ties. With the widest frames, scaling makes ties of all the others too.
+  widest = 10.pow(rng.between(0, 7))
+  windows = List.filled_by(count, _ => {
+    frame = Rect(rng.below(count), rng.below(9), rng.between(1, widest), 5)
+    window(frame, rng.between(1, 12), rng.between(1, 9))
+  })
+
+  area = Rect(0, 0, 30, plain_rows_height(windows, 30))
+  expect count_kept(area, windows + [window(area, 31, 1, 9)], steps: 0) == count
+}
