@@ -10,7 +10,7 @@ import ./tree { Outcome, Tree }
 import ./wrapped_fit
 
 // What one screen may spend on finding wrapped fits, which comes to a second or so.
-const wrapping_steps = 50_000_000
+const wrapping_steps = 200_000_000
 
 fn guess_fit(scene: Scene, plain: Layout) -> Tree? {
   if search.guess_fit(scene) is some(tree) { return tree }
@@ -38,7 +38,7 @@ fn head_start(plain: Layout, shown: [Size], waiting: [Size]) -> Choice? {
 }
 
 // What it may then spend on drawing others to compare.
-const drawing_steps = 8_000_000
+const drawing_steps = 25_000_000
 
 fn find_fit(scene: Scene, edit effort: Effort) -> Outcome {
   if scene.is_plainly_overfull() { return :impossible }

@@ -37,19 +37,37 @@ fn first_parts(scene: Scene, whole: Group) -> List<Group> {
   parts
 }
 
-// The shapes of each group that has been reached so far.
-type Table { screen: Extent, shapes: List<Shapes>, is_known: List<Bool> }
+// The pixels of the screen that the panes outside a group don't need.
+fn pixels_left_for(scene: Scene, group: Group) -> i128 {
+  var pixels: i128 = scene.area.width * scene.area.height
+  for index, pane in scene.panes {
+    if not has_pane(group, index) { pixels -= pane.min_width * pane.min_height }
+  }
+
+  pixels
+}
+
+// The shapes of each group that has been reached so far. Those that leave too few pixels for the
+// other panes are dropped, which on a crowded screen is nearly all of them.
+type Table {
+  screen: Extent,
+  is_known: List<Bool>,
+  shapes: List<Shapes>,
+  left_counts: List<Size>,  // The greatest of each group's panes.
+}
 
 fn Table.new(scene: Scene) -> Table {
   var known = Table {
     screen: Extent { width: scene.area.width, height: scene.area.height },
-    shapes: List.filled(1 << scene.panes.size, Shapes()),
     is_known: List.filled(1 << scene.panes.size, false),
+    shapes: List.filled(1 << scene.panes.size, Shapes()),
+    left_counts: [0],
   }
 
   for index, pane in scene.panes {
     known.shapes[1 << index] = [Extent { width: pane.min_width, height: pane.min_height }]
     known.is_known[1 << index] = true
+    known.left_counts.append(known.left_counts.map(count => max(count, pane.left_count)))
   }
 
   known
@@ -65,12 +83,20 @@ fn Table.work_out(edit self, scene: Scene, whole: Group, edit effort: Effort) ->
   for first in parts {
     second = whole - first
     if not @is_known[first] and not @work_out(scene, first, edit effort) { return false }
+    if @shapes[first].is_empty() { continue }
     if not @is_known[second] and not @work_out(scene, second, edit effort) { return false }
+    if @shapes[second].is_empty() { continue }
+
+    // Two parts that can go either way round have the same shapes both ways.
+    if first < second and @left_counts[second] <= first_pane(first) { continue }
+    if not effort.spend(3 * (@shapes[first].size + @shapes[second].size)) { return false }
     for axis in Axis.all {
       add_split(edit shapes, axis, @shapes[first], @shapes[second], @screen)
     }
   }
 
+  most_pixels = pixels_left_for(scene, whole)
+  shapes.retain(shape => shape.width * shape.height <= most_pixels)
   @shapes[whole] = shapes
   @is_known[whole] = true
   true
@@ -128,7 +154,7 @@ pub fn find(scene: Scene, edit effort: Effort) -> Outcome {
 // Draws `count` trees that fit a scene, or fewer if that's too much work. There has to be one.
 pub fn draw(scene: Scene, count: Size, edit effort: Effort) -> List<Tree> {
   known = full_table(scene, edit effort) else return []
-  steps_per_tree = 4 * first_parts(scene, all_panes(scene)).size
+  steps_per_tree = 10 * first_parts(scene, all_panes(scene)).size
   var trees = List<Tree>(), rng = random.new(0)
   while trees.size < count and effort.spend(steps_per_tree) {
     trees.push(known.draw(scene, all_panes(scene), scene.area, edit rng))

@@ -35,7 +35,7 @@ test "two narrow panes can't share a row past a wide one that was between them" 
 test "wherever the steps run out, it gives up, and doesn't call a wrapped scene impossible" {
   scene = scene_of(screen, List.filled(4, window(screen, 50, 50)), is_wrapped: true)
   var outcomes = List<Outcome>()
-  for steps in 0..200 {
+  for steps in 0..400 {
     var effort = Effort(steps)
     outcomes.push(find(scene, edit effort))
   }
