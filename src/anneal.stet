@@ -88,11 +88,15 @@ fn overflow_of(scene: Scene, tree: Tree) -> F64? {
 // Adds a pane to a tree of all the others, wherever it overflows least. Returns none if it breaks
 // the order everywhere, or if there isn't the effort left to look.
 pub fn with_pane(scene: Scene, others: Tree, pane: Size, edit effort: Effort) -> Tree? {
-  if not effort.spend(3 * others.node_count() * steps_per_change(scene)) { return none }
+  var sides: List<(Axis, Bool)> = [(:down, false), (:across, false), (:across, true)]
+
+  // Only reading order can tell above from below.
+  if scene.is_wrapped { sides.push((:down, true)) }
+  if not effort.spend(sides.size * others.node_count() * steps_per_change(scene)) { return none }
   var base = copy others, best: Scored? = none
   base.make_way_for(pane)
   for node in 0..base.node_count() {
-    for (axis, is_first) in [(Axis.down, false), (Axis.across, false), (Axis.across, true)] {
+    for (axis, is_first) in sides {
       var tree = copy base
       tree.add_part(node, :leaf(pane), axis, is_first)
       cost = overflow_of(scene, tree) else continue

@@ -42,3 +42,10 @@ test "a new pane goes where there's room for it" {
   expect with_pane(scene, :split(:across, :leaf(0), :leaf(1)), 1, edit effort)
     == :split(:across, :leaf(0), :split(:down, :leaf(2), :leaf(1)))
 }
+
+test "a new pane in a wrapped scene can go above the others" {
+  windows = [window(Rect(0, 0, 10, 10), 1920), window(Rect(10, 0, 10, 10), 1920)]
+  var effort = Effort(1000)
+  expect with_pane(scene_of(screen, windows, is_wrapped: true), :leaf(0), 0, edit effort)
+    == :split(:down, :leaf(0), :leaf(1))
+}

@@ -15,7 +15,7 @@ import ./tree { Outcome, Tree }
 const fitting_steps = 200_000_000
 
 // Roughly what it takes to set up a scene and try the quick guesses on it.
-const steps_per_pane = 100
+pub const steps_per_pane = 100
 
 pub fn guess_fit(scene: Scene) -> Tree? {
   traced = sketch.traced(scene)
@@ -47,6 +47,12 @@ pub data Choice { scene: Scene, tree: Tree }
 pub fn Choice.least_disturbing(self) -> Tiling {
   tree = anneal.least_disturbing(@scene, @tree)
   placement.tiling(@scene, tree) else panic("a tree that was found has to fit")
+}
+
+// Adds a window to the tree, wherever it overflows least. `larger` is the scene with that window.
+pub fn Choice.grown_by(self, index: Size, larger: Scene, edit effort: Effort) -> Tree? {
+  pane = larger.panes.find_where(each => each.window == index) else panic("it was just added")
+  anneal.with_pane(larger, @tree, pane, edit effort)
 }
 
 // Returns the windows that could be shown alone, from the highest priority down.
@@ -115,8 +121,7 @@ fn add_window(
     else return fit_with_fillers(Scene(area, windows, [index]), windows, later, none, edit effort)
 
   scene = Scene(area, windows, last.scene.members() + [index])
-  pane = scene.panes.find_where(each => each.window == index) else panic("it was just added")
-  grown = anneal.with_pane(scene, last.tree, pane, edit effort)
+  grown = last.grown_by(index, scene, edit effort)
   fit_with_fillers(scene, windows, later, grown, edit effort)
 }
 

@@ -68,6 +68,9 @@ pub fn packed(scene: Scene) -> Tree {
   for index in order {
     pane = scene.panes[index]
     var column = (column_of[..pane.left_count].max() else -1) + 1
+
+    // A wrapped pane can go below those that were left of it.
+    if scene.is_wrapped and column > 0 { column -= 1 }
     while column < columns.size and heights[column] + pane.min_height > scene.area.height {
       column += 1
     }

@@ -4,13 +4,17 @@ import ./effort { Effort }
 import ./layout { Layout, Tiling }
 import ./placement
 import ./scene { Scene }
-import ./search { Choice, candidates }
+import ./search { Choice, candidates, steps_per_pane }
 import ./sketch
 import ./tree { Outcome, Tree }
 import ./wrapped_fit
 
-// What one screen may spend on finding wrapped fits, which comes to a second or so.
+// What one screen may spend on finding wrapped fits, which comes to a second or so. Guessing may
+// spend a fifth as much again.
 const wrapping_steps = 200_000_000
+
+// What it may then spend on drawing other trees to compare.
+const drawing_steps = 25_000_000
 
 fn guess_fit(scene: Scene, plain: Layout) -> Tree? {
   if search.guess_fit(scene) is some(tree) { return tree }
@@ -37,12 +41,33 @@ fn head_start(plain: Layout, shown: [Size], waiting: [Size]) -> Choice? {
   choice
 }
 
-// What it may then spend on drawing others to compare.
-const drawing_steps = 25_000_000
+// Guessing has its own allowance, so an easy fit is still found after the searches have used
+// theirs.
+type Allowance { searching: Effort, guessing: Effort }
 
-fn find_fit(scene: Scene, edit effort: Effort) -> Outcome {
+// Looks for a fit for a scene, which has one more window than `choice`.
+fn fit_window(
+  index: Size,
+  scene: Scene,
+  choice: Choice?,
+  plain: Layout,
+  edit allowance: Allowance,
+) -> Outcome {
   if scene.is_plainly_overfull() { return :impossible }
-  wrapped_fit.find(scene, edit effort)
+  grown = if choice is some(last) {
+    last.grown_by(index, scene, edit allowance.guessing)
+  } else {
+    none
+  }
+
+  if grown is some(tree) and placement.place(scene, tree) is not none { return :found(tree) }
+  if guess_fit(scene, plain) is some(tree) { return :found(tree) }
+
+  outcome = wrapped_fit.find(scene, edit allowance.searching)
+  if outcome is not :gave_up { return outcome }
+  allowance.guessing.lend_half(
+    loan => anneal.squeeze(scene, grown else sketch.packed(scene), edit loan)
+  )
 }
 
 // Tries the minimized windows one at a time, and returns none if it gains none. It adds to
@@ -54,16 +79,17 @@ fn gain(plain: Layout, steps: Size, edit ruled_out: List<Size>) -> Choice? {
   ranked = candidates(plain.area, plain.windows)
   var kept = ranked.filter(index => plain.places[index] is :shown(_))
   var waiting = ranked.filter(index => plain.places[index] is :minimized(_))
-  var choice = head_start(plain, kept, waiting), effort = Effort(steps)
+  var choice = head_start(plain, kept, waiting)
   if choice is some(start) {
     waiting.remove_range(0, start.scene.panes.size - kept.size)
     kept = start.scene.members()
   }
 
-  while not waiting.is_empty() {
+  var allowance = Allowance { searching: Effort(steps), guessing: Effort(steps / 5) }
+  while not waiting.is_empty() and allowance.guessing.spend(steps_per_pane * kept.size) {
     index = waiting.remove(0)
     scene = Scene(plain.area, plain.windows, copy kept + [index], is_wrapped: true)
-    match find_fit(scene, edit effort) {
+    match fit_window(index, scene, choice, plain, edit allowance) {
       :found(tree) => {
         kept.push(index)
         choice = Choice { scene, tree }

@@ -146,3 +146,16 @@ test "every window is kept if plain rows just hold them, even with no effort to 
   area = Rect(0, 0, 30, plain_rows_height(windows, 30))
   expect count_kept(area, windows + [window(area, 31, 1, 9)], steps: 0) == count
 }
+
+test "past 14 windows, a column still wraps beside one of full height" {
+  column = List.filled_by(20, n => window(slot(n + 1), 40, 5))
+  expect count_kept(screen, [window(slot(0), 60, 100)] + column) == 21
+}
+
+test "past 14 windows, a later one is still kept after one that has no room" {
+  // The last only fits above all the others.
+  rows = List.filled_by(19, n => window(slot(n), 100, 5))
+  windows = rows + [window(slot(19), 100, 6), window(slot(20), 1, 6), window(slot(-1), 100, 5)]
+  expect reasons(show_more(search.arrange(screen, windows)))[18..]
+    == [none, :no_room, :not_found, none]
+}
