@@ -266,15 +266,28 @@ pub fn Layout.new(area: Rect, windows: [Window], ruled_out: [Size], tiling: Tili
 
 // Shows the windows that `earlier` does, just where it does.
 fn show_as_in(earlier: [Place], edit places: List<Place>) {
-  require places.size == earlier.size
+  require places.size == earlier.size and places.all(place => place is :minimized(_))
+  claim places.size == earlier.size
+  claim every x: Int, y: Int { depth(places, x, y) == depth(earlier, x, y) }
+  claim every i in 0..places.size {
+    places[i] == if earlier[i] is :shown(_) { earlier[i] } else { (old places)[i] }
+  }
 
   for index, place in earlier {
+    invariant every x: Int, y: Int { depth(places, x, y) == depth(earlier[..index], x, y) }
+
     if place is :shown(_) { places[index] = place }
   }
 }
 
 fn newly_shown(earlier: [Place], places: [Place]) -> List<Size> {
   require places.size == earlier.size
+  claim every i in result { i < places.size }
+  claim every i in 0..places.size {
+    result.has(i) == (places[i] is :shown(_) and earlier[i] is :minimized(_))
+  }
+
+  claim every at in 1..result.size { result[at - 1] < result[at] }
 
   var indexes = List<Size>()
   for index, place in places {
@@ -284,10 +297,35 @@ fn newly_shown(earlier: [Place], places: [Place]) -> List<Size> {
   indexes
 }
 
+// No window that `plain` shows is minimized, and none moves unless another is shown too. `gained`
+// has just those others, in the order of the input.
+pub spec fn only_shows_more(plain: Layout, wrapped: Layout) -> Bool {
+  wrapped.area == plain.area
+    and wrapped.windows == plain.windows
+    and (every i in 0..plain.windows.size {
+      if plain.places[i] is :shown(_) {
+        wrapped.places[i] is :shown(_)
+          and (wrapped.places[i] == plain.places[i] or not wrapped.gained.is_empty())
+      }
+    })
+    and (every i in wrapped.gained { i < plain.windows.size })
+    and (every i in 0..plain.windows.size {
+      wrapped.gained.has(i) == (wrapped.places[i] is :shown(_) and plain.places[i] is :minimized(_))
+    })
+    and every at in 1..wrapped.gained.size { wrapped.gained[at - 1] < wrapped.gained[at] }
+}
+
 // Returns what wrapping makes of a layout. `tiling` has to show all of its windows and more, and is
 // none if no window was gained. `ruled_out` has those that no wrapped layout has room for.
 pub fn Layout.wrapped(self, ruled_out: [Size], tiling: Tiling?) -> Layout {
   require @gained.is_empty()
+  claim only_shows_more(self, result)
+  claim every i in 0..@windows.size {
+    if found_no_room(result.places[i]) {
+      (result.places[i] is :minimized(:no_room))
+        == (ruled_out.has(i) and @places[i] is not :minimized(:not_found))
+    }
+  }
 
   // If the first search gave up on a window, there may be room for it without wrapping.
   settled = ruled_out.filter(index => @places[index] is not :minimized(:not_found))

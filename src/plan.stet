@@ -4,7 +4,7 @@ part proofs/plan
 import ./desktop { Desktop, Screen, Window }
 import ./disturbance { Disturbance }
 import ./geometry { Rect }
-import ./layout { Layout, Place }
+import ./layout { Layout, Place, only_shows_more }
 import ./legacy { Assignment, Legacy, WindowRecord }
 import ./order
 import ./search
@@ -40,6 +40,8 @@ fn record_for(window: Window, screens: [Screen]) -> WindowRecord {
 
 // The items whose assignment is to one screen, in their order.
 spec fn sent_to<T: Exact>(screen: Int, items: [T], assignments: [Assignment]) -> [T] {
+  claim every item in result { items.has(item) }
+
   last = assignments.last() else return []
   at = assignments.size - 1
   earlier = sent_to(screen, items, assignments[..at])
@@ -93,6 +95,13 @@ pub fn for_desktop(desktop: Desktop, may_wrap: Bool = false) -> List<ScreenPlan>
   // wrapping, it may be wholly above it instead.
   claim every plan in result { keeps_order(plan.splits, desktop.windows, may_wrap) }
 
+  // Each screen has its plain layout, or with wrapping, one that only differs to show more.
+  claim every plan in result {
+    any search.arrange(_, _, _) returned plain {
+      if may_wrap { only_shows_more(plain, plan.splits) } else { plan.splits == plain }
+    }
+  }
+
   assignments = Legacy.assign_and_tile(
     desktop.screens.map(screen => screen.usable),
     desktop.windows.map(window => record_for(window, desktop.screens)),
@@ -101,6 +110,8 @@ pub fn for_desktop(desktop: Desktop, may_wrap: Bool = false) -> List<ScreenPlan>
   everyone = order.with_overhangs(desktop.windows)
   var plans = List<ScreenPlan>()
   for screen_index, screen in desktop.screens {
+    invariant every plan in plans { keeps_order(plan.splits, desktop.windows, may_wrap) }
+
     var windows = List<Window>(), grid = List<Rect>()
     for index, assignment in assignments {
       invariant windows == sent_to(screen_index, everyone, assignments[..index])
@@ -113,11 +124,12 @@ pub fn for_desktop(desktop: Desktop, may_wrap: Bool = false) -> List<ScreenPlan>
     }
 
     plain = search.arrange(screen.usable, windows)
-    plans.push(ScreenPlan {
-      name: screen.name,
-      splits: if may_wrap { wrap.show_more(plain) } else { plain },
-      grid,
-    })
+    splits = if may_wrap { wrap.show_more(plain) } else { plain }
+    prove keeps_order(splits, desktop.windows, may_wrap) by {
+      order_is_kept(splits, everyone, desktop.windows, may_wrap)
+    }
+
+    plans.push(ScreenPlan { name: screen.name, splits, grid })
   }
 
   prove every window: Window {

@@ -91,6 +91,14 @@ fn screen_report(plan: ScreenPlan, may_wrap: Bool) -> ScreenReport {
     == minimized_among(plan.splits.windows.size, plan.splits)
   claim result.splits.shown.size + result.splits.minimized.size == plan.splits.windows.size
 
+  // `wrapped_for` is there just with the option, and names the windows that were gained.
+  claim (result.splits.wrapped_for is not none) == may_wrap and result.grid.wrapped_for is none
+  claim if result.splits.wrapped_for is some(names) {
+    names.size == plan.splits.gained.size and every at, index in plan.splits.gained {
+      index < plan.splits.windows.size and names[at] == plan.splits.windows[index].name
+    }
+  }
+
   var splits = LayoutReport { disturbance: plan.splits_disturbance() }
   var grid = LayoutReport { disturbance: plan.grid_disturbance() }
   for index, window in plan.splits.windows {

@@ -1,7 +1,7 @@
 // Shows more of a screen's windows than a layout does, if wrapping them into rows makes room.
 import ./anneal
 import ./effort { Effort }
-import ./layout { Layout, Tiling }
+import ./layout { Layout, Tiling, only_shows_more }
 import ./placement
 import ./scene { Scene }
 import ./search { Choice, candidates, steps_per_pane }
@@ -53,6 +53,10 @@ fn fit_window(
   plain: Layout,
   edit allowance: Allowance,
 ) -> Outcome {
+  claim if result is :impossible {
+    scene.is_plainly_overfull() or wrapped_fit.find returned :impossible
+  }
+
   if scene.is_plainly_overfull() { return :impossible }
   grown = if choice is some(last) {
     last.grown_by(index, scene, edit allowance.guessing)
@@ -76,6 +80,10 @@ fn fit_window(
 // A wrapped layout is still one if a window leaves it. So unlike in a plain layout, later windows
 // can never help one to fit.
 fn gain(plain: Layout, steps: Size, edit ruled_out: List<Size>) -> Choice? {
+  claim every index in ruled_out {
+    (old ruled_out).has(index) or fit_window(index: index) returned :impossible
+  }
+
   ranked = candidates(plain.area, plain.windows)
   var kept = ranked.filter(index => plain.places[index] is :shown(_))
   var waiting = ranked.filter(index => plain.places[index] is :minimized(_))
@@ -117,6 +125,17 @@ fn least_disturbing(choice: Choice) -> Tiling {
 }
 
 pub fn show_more(plain: Layout, steps: Size = wrapping_steps) -> Layout {
+  claim only_shows_more(plain, result)
+
+  // A window is only said to have no room if the search for it came to that answer, and the plain
+  // search didn't give up on it.
+  claim every index in 0..plain.windows.size {
+    if result.places[index] is :minimized(:no_room) {
+      fit_window(index: index) returned :impossible
+        and plain.places[index] is not :minimized(:not_found)
+    }
+  }
+
   var ruled_out = List<Size>()
   tiling = gain(plain, steps, edit ruled_out).map(least_disturbing)
   plain.wrapped(ruled_out, tiling)

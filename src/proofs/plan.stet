@@ -1,4 +1,4 @@
-// Why a desktop's plans have each of its windows just once.
+// Why a desktop's plans have each of its windows just once, and keep their order.
 part of plan
 
 // How many times a window is assigned to the screens before `limit`.
@@ -61,4 +61,15 @@ proof fn none_is_lost(
     none_is_lost(window, plans[..plans.size - 1], windows, assignments)
     times_sent_adds_up(window, plans.size - 1, windows, assignments)
   }
+}
+
+// A layout keeps the order that its windows' overhangs give, and those give the desktop's.
+proof fn order_is_kept(splits: Layout, counted: [Window], everyone: [Window], may_wrap: Bool) {
+  require may_wrap or splits.gained.is_empty()
+  require every window in splits.windows { counted.has(window) }
+  require every a in counted, b in counted {
+    a.was_left_of(b) == order.was_left_of(a.frame, b.frame, everyone)
+  }
+
+  claim keeps_order(splits, everyone, may_wrap)
 }
