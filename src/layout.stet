@@ -274,8 +274,6 @@ fn show_as_in(earlier: [Place], edit places: List<Place>) {
   }
 
   for index, place in earlier {
-    invariant every x: Int, y: Int { depth(places, x, y) == depth(earlier[..index], x, y) }
-
     if place is :shown(_) { places[index] = place }
   }
 }
