@@ -121,3 +121,34 @@ test "what fits and what's in order agree with the model, with neighbors on any 
 
   for plan in for_desktop(Desktop { screens, windows }) { expect_as_model(plan, windows) }
 }
+
+test "wrapping keeps every window that was shown, with any sizes and coordinates" (
+  usable: Area,
+  few: Few,
+) {
+  windows = few.map(((frame, min_width, min_height, priority)) => {
+    Window { name: "window", frame, min_width, min_height, priority }
+  })
+
+  desktop = Desktop { screens: [Screen { name: "s", usable }], windows }
+  wrapped = for_desktop(desktop, may_wrap: true)[0]
+  expect wrapped.splits_disturbance().minimized + wrapped.splits.gained.size
+    == for_desktop(desktop)[0].splits_disturbance().minimized
+}
+
+test "the largest windows wrap on the largest screen without overflow" {
+  limit = geometry.max_coordinate
+  windows = List.filled_by(9, at => {
+    Window {
+      name: "{at}",
+      frame: Rect(at, 0, 1, 1),
+      min_width: limit / 2 + 1,
+      min_height: limit / 3,
+    }
+  })
+
+  screen = Screen { name: "s", usable: Rect(0, 0, limit, limit) }
+  plans = for_desktop(Desktop { screens: [screen], windows }, may_wrap: true)
+  expect plans[0].splits.gained == [1, 2]
+  expect plans[0].splits.places[3..].all(place => place is :minimized(:no_room))
+}

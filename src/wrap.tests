@@ -1,7 +1,7 @@
 import random
 import ./desktop { Window }
 import ./disturbance
-import ./geometry { Rect }
+import ./geometry { Axis, Rect }
 import ./layout { Place, Reason }
 import ./model
 import ./order
@@ -158,4 +158,28 @@ test "past 14 windows, a later one is still kept after one that has no room" {
   windows = rows + [window(slot(19), 100, 6), window(slot(20), 1, 6), window(slot(-1), 100, 5)]
   expect reasons(show_more(search.arrange(screen, windows)))[18..]
     == [none, :no_room, :not_found, none]
+}
+
+// Cuts an area by random nested splits, and lists the tiles in reading order.
+fn tiles_as_read(area: Rect, count: Int, edit rng: random.Rng) -> List<Rect> {
+  if count == 1 { return [area] }
+  axis = if rng.below(area.width + area.height) < area.width { Axis.across } else { :down }
+  first_count = rng.between(1, count - 1)
+  (first, second) =
+    area.cut(axis, area.length(axis) * (10 * first_count + rng.between(-3, 3)) / (10 * count))
+  tiles_as_read(first, first_count, edit rng) + tiles_as_read(second, count - first_count, edit rng)
+}
+
+test "up to 14 windows are all kept if they wrap with not a pixel to spare" (seed: u64) {
+  var rng = random.new(seed)
+  area = Rect(0, 0, 1920, 1080)
+  tiles = tiles_as_read(area, rng.between(8, 14), edit rng)
+
+  // A wider frame is left of fewer others, so the search has to find the order again too.
+  var windows = List.filled_by(tiles.size, at => {
+    Window { ..tight(tiles[at]), frame: Rect(at, 0, rng.between(1, 7), 1) }
+  })
+
+  rng.shuffle(edit windows)
+  expect count_kept(area, windows) == windows.size
 }

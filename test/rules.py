@@ -6,6 +6,7 @@ import os
 import random
 import re
 import subprocess
+from concurrent.futures import ThreadPoolExecutor
 from fractions import Fraction
 
 
@@ -135,6 +136,37 @@ def check_reasons(area, shown, minimized):
         assert reason in (["outranked"] if is_outranked else ["no_room", "not_found"])
 
 
+def parts_in_reading_order(shown):
+    """Finds a split with no window after it that was left of one before it."""
+    for at, size in AXES:
+        for line in {frame[at] for _, frame in shown}:
+            first = [pair for pair in shown if pair[1][at] + pair[1][size] <= line]
+            second = [pair for pair in shown if pair[1][at] >= line]
+            if first and len(first + second) == len(shown) and not any(
+                    was_left_of(later, earlier) for earlier, _ in first for later, _ in second):
+                return first, second
+    raise AssertionError("no split is in reading order")
+
+
+def check_reading_order(shown):
+    if len(shown) > 1:
+        for part in parts_in_reading_order(shown):
+            check_reading_order(part)
+
+
+def check_gains(plain, wrapped, names):
+    """Compares one screen's splits without --wrap and with it."""
+    before, after = ({each["name"] for each in splits["shown"]} for splits in (plain, wrapped))
+    assert list(plain) == ["shown", "minimized", "disturbance"]
+    assert list(wrapped) == ["shown", "minimized", "wrapped_for", "disturbance"]
+    assert before < after or wrapped["shown"] == plain["shown"]
+    gained = after - before
+    assert wrapped["wrapped_for"] == [name for name in names if name in gained]
+    for each in plain["minimized"]:
+        if each["reason"] == "not_found":
+            assert each["name"] in gained or each in wrapped["minimized"]
+
+
 def check_screen(screen, report, windows):
     """`windows` has those that belong on this screen, by name, in the order of the input."""
     area, splits, grid = screen["usable"], report["splits"], report["grid"]
@@ -147,10 +179,13 @@ def check_screen(screen, report, windows):
     check_reasons(area, shown, minimized)
     check_disturbance(area, shown, splits["disturbance"])
     assert splits["disturbance"]["minimized"] == len(minimized)
-    for window, frame in shown:
-        assert fits(window, frame)
-        for other, other_frame in shown:
-            assert is_left_of(frame, other_frame) or not was_left_of(window, other)
+    assert all(fits(window, frame) for window, frame in shown)
+    if splits.get("wrapped_for"):
+        check_reading_order(shown)
+    else:
+        for window, frame in shown:
+            for other, other_frame in shown:
+                assert is_left_of(frame, other_frame) or not was_left_of(window, other)
 
     cells = list(zip(windows.values(), equal_grid(area, len(windows)), strict=True))
     assert grid["shown"] == [{"name": window["name"], "frame": cell} for window, cell in cells]
@@ -182,26 +217,41 @@ def table_rows(report):
         ("minimized", "{minimized}"),
     ]:
         yield [label] + [value.format_map(layout["disturbance"]) for layout in (splits, grid)]
+    for name in splits.get("wrapped_for", []):
+        yield [f"Wrapped to show {name}."]
     for each in splits["minimized"]:
         yield [f"Minimized {each['name']}: {EXPLANATIONS[each['reason']]}."]
 
 
-def check(screens, windows):
-    """Returns the reasons that were given."""
-    desktop = json.dumps({"screens": screens, "windows": windows}).encode()
-    output = subprocess.check_output([os.environ["PROGRAM"], "--json"], input=desktop)
-    reports = json.loads(output)["screens"]
-    frames = [each["frame"] for each in windows]
-    windows = [{**each, "counted_end": counted_end(each["frame"], frames)} for each in windows]
-    for screen, report in zip(screens, reports, strict=True):
-        own = {each["name"]: each for each in windows if home(each, screens) is screen}
-        check_screen(screen, report, own)
+def run(options, desktop):
+    """Returns each screen's JSON, once it has checked that the table says the same."""
+    command = [os.environ["PROGRAM"], *options]
+    reports = json.loads(subprocess.check_output(command + ["--json"], input=desktop))["screens"]
 
     # This is a second run, so it also shows that the same input gives the same layout.
-    table = subprocess.check_output([os.environ["PROGRAM"]], input=desktop).decode()
+    table = subprocess.check_output(command, input=desktop).decode()
     rows = [re.split("  +", line.strip()) for line in table.splitlines() if line]
     assert rows == [row for report in reports for row in table_rows(report)]
+    return reports
+
+
+def reasons_in(reports):
     return [each["reason"] for report in reports for each in report["splits"]["minimized"]]
+
+
+def check(screens, windows):
+    """Returns the reasons that were given without --wrap, and those with it."""
+    desktop = json.dumps({"screens": screens, "windows": windows}).encode()
+    with ThreadPoolExecutor() as pool:
+        plain, wrapped = pool.map(lambda options: run(options, desktop), [[], ["--wrap"]])
+    frames = [each["frame"] for each in windows]
+    windows = [{**each, "counted_end": counted_end(each["frame"], frames)} for each in windows]
+    for screen, before, after in zip(screens, plain, wrapped, strict=True):
+        own = {each["name"]: each for each in windows if home(each, screens) is screen}
+        check_screen(screen, before, own)
+        check_screen(screen, after, own)
+        check_gains(before["splits"], after["splits"], own)
+    return reasons_in(plain), reasons_in(wrapped)
 
 
 def check_random(seed, screens, count, largest_minimum):
@@ -229,17 +279,20 @@ def check_snapped(seed, screens):
 for seed in range(300, 324):
     check_snapped(seed, SCREENS[: 1 + seed % 3])
 
-reasons = []
-for count in range(24):
-    reasons += check_random(count, SCREENS[: 1 + count % 2], count, 800)
-for count in range(24):
-    reasons += check_random(200 + count, SCREENS, count, 800)
-reasons += check_random(100, SCREENS[:1], 100, 400)
-reasons += check_random(101, SCREENS[:2], 3000, 20)
-assert set(reasons) == set(EXPLANATIONS)
+outcomes = [check_random(count, SCREENS[: 1 + count % 2], count, 800) for count in range(24)]
+outcomes += [check_random(200 + count, SCREENS, count, 800) for count in range(24)]
+outcomes += [check_random(100, SCREENS[:1], 100, 400), check_random(101, SCREENS[:2], 3000, 20)]
+for runs in zip(*outcomes):
+    assert {reason for reasons in runs for reason in reasons} == set(EXPLANATIONS)
 
 # Only 14 of these fit, in one row. To be sure of that takes more than the search can do.
 laptop = SCREENS[0]
 heap = {"frame": laptop["usable"], "screen": "laptop", "min_width": 97, "min_height": 400}
 windows = [{**heap, "name": f"window {number}", "priority": 0} for number in range(15)]
-assert check([laptop], windows) == ["not_found"]
+assert check([laptop], windows) == (["not_found"], ["not_found"])
+
+# Plain rows hold these with no pixel to spare, but only 39 of them can stay columns.
+row = [{**heap, "name": f"window {number}", "frame": rect(300 * number, 0, 300, 700),
+        "min_width": 35, "min_height": 67, "priority": 0} for number in range(39 * 11)]
+random.Random(0).shuffle(row)
+assert check([laptop], row) == (["no_room"] * 390, [])
