@@ -1,7 +1,7 @@
 # Notes
 
 ## Open questions about the spec
-None.
+- **Does "no more than about twice as long as today" hold `--wrap` to each input's own time?** We say that it's about the screens that are slow today, where it's met. A crowded screen that takes 0.02 s today, because only three or four windows show, takes about 0.1 s to arrange the nine that wrapping shows. One that's built to be hard can go from almost no time to 1.5 s. The alternative is a smaller allowance, with more `not_found` and more disturbance.
 
 ## Rules that must always hold
 1. The visible windows cover each occupied screen's usable area exactly: no pixel is bare, none is covered twice, and nothing sticks out.
@@ -25,7 +25,7 @@ None.
 - To fit means to fit in nested splits. Five windows that only fit as a pinwheel don't.
 - Windows that don't fit by themselves may fit along with others, which fill the holes that their order leaves. A window is only minimized for lack of room if no windows of lower rank could make it fit without breaking rule 5.
 - Among windows of equal priority, those earlier in the input are kept first. A later one still stays if there's room for it.
-- A layout made without `--wrap` needn't be in reading order, since a window may be in a lower row than one that it stays left of. If no wrapped layout holds those windows, `--wrap` gains nothing there.
+- A layout made without `--wrap` needn't be in reading order, since a window may be in a lower row than one that it stays left of. If no wrapped layout holds those windows, `--wrap` gains nothing there. Its `no_room` only speaks of wrapped layouts.
 - `--wrap` can change a reason on a screen that it otherwise leaves alone. `no_room` becomes `not_found` if the search for a wrapped layout gave up.
 - A minimized window isn't moved to another screen, even one with room.
 - A newly attached screen stays empty unless the assignment sends a window there. A screen whose windows are all too large for it is left bare.

@@ -48,15 +48,47 @@ Some systems report a window that's already minimized at -32000,-32000. That doe
 
 ## Which window was left of which
 
-A window was left of another if it counts as ending at or before the column where the other began. It then has to be wholly left of it afterward, with no tolerance, and windows may be minimized for that. This is also the order that "pairs out of order" counts, for both layouts.
+A window was left of another if it counts as ending at or before the column where the other began. It then has to be wholly left of it afterward, with no tolerance, and windows may be minimized for that, unless `--wrap` makes room. This is also the order that "pairs out of order" counts, for both layouts.
 
 Some window managers count an invisible border in each frame, so that snapped windows overlap, as in examples/borders.json. Two frames **slightly overlap** if they have a pixel in common, and the columns that they share number 32 at most and are fewer than half the width of each. A window counts as ending where the leftmost of those that it slightly overlaps on its right begins, or else where its frame ends. Every window in the input is a neighbor, whichever screen it goes to and whether or not it's shown.
 
+**An overlap at only a corner counts too, and can cost a window on a screen with no room to spare.** A bottom border reaches into the row below, so two rows that were split a few columns apart get an order that they wouldn't have without borders.
+
 **A wider overlap means no order,** so those two windows may be swapped or stacked, and the output doesn't count it. Frames that share columns but no pixel don't slightly overlap. The choice of screen and the percentages of disturbance use the frames as given.
+
+## Wrapping
+
+Windows that stood in a row have to stay columns, so some may be minimized that there's room for. `--wrap` wraps them into rows first. `tmp/main examples/wrapped.json` shows only the editor, but with `--wrap` it prints:
+
+    Screen laptop, 1920x1050 at 0,30
+
+    window              splits              old grid
+    editor              1920x600 at 0,480   960x525 at 0,30
+    chat                1120x450 at 800,30  960x525 at 960,30
+    mail                800x450 at 0,30     1920x525 at 0,555
+
+    disturbance         330%                446%
+      from moving       49%                 76%
+      from resizing     281%                370%
+    pairs out of order  2                   3
+    below minimum size  0                   2
+    minimized           0                   0
+
+    Wrapped to show chat.
+    Wrapped to show mail.
+
+A **wrapped layout** is nested splits in reading order. Wherever a split parts two windows, and one was left of the other, that one is on the split's left or upper side. Any part of the screen may wrap, such as one column beside a full-height editor. The exact cover and the minimum sizes still hold, and "pairs out of order" shows what the wrapping cost.
+
+Each screen is settled by itself, and no window changes screen.
+
+1. Every window that's shown without the option stays shown.
+2. The minimized ones are tried from the highest priority down, and in input order among equals. Each is kept if a wrapped layout holds it with all those kept so far. One that's too large is passed over.
+3. Once one isn't kept, only the others of its priority are still tried.
+4. If no window was gained, the screen keeps exactly the rectangles that it has without the option. Otherwise it gets the least disturbing wrapped layout that the search finds.
 
 ## Output
 
-With `--json`, each of `screens` has its `name` and `usable`, and two layouts, `splits` and `grid`. A layout has `shown` (each with a `name` and a `frame`), `minimized` (each with a `name` and a `reason`) and `disturbance`.
+With `--json`, each of `screens` has its `name` and `usable`, and two layouts, `splits` and `grid`. A layout has `shown` (each with a `name` and a `frame`), `minimized` (each with a `name` and a `reason`) and `disturbance`. With `--wrap`, `splits` also has `wrapped_for`, which names the windows that were gained, in input order, and may be empty.
 
 | Reason | Why the window is minimized |
 |-|-|
@@ -64,6 +96,8 @@ With `--json`, each of `screens` has its `name` and `usable`, and two layouts, `
 | `no_room` | No nested splits hold it, in order, with the windows kept before it. Nor does it help to add later ones, as far as the priorities allow. |
 | `not_found` | The search gave up, so there may have been room. |
 | `outranked` | A window of higher priority was minimized for one of the two reasons above. |
+
+With `--wrap`, `no_room` means that no wrapped layout holds the window with those kept before it. It's `not_found` if that search gave up, or if it was `not_found` without the option. `outranked` goes by the windows that are still minimized.
 
 **Disturbance** compares the windows that a layout shows with those same windows' earlier arrangement, scaled to fill the screen. 0% is an exact copy. Moving is how far a window's center went, as a part of the screen's width and height. Resizing is 100% for each side that was doubled or halved. Both are averaged over the windows shown, so read them beside the counts below them. The grid can score lower, since it's free to break the order and the minimum sizes. On a screen of two dozen windows or more, it can be a little lower even when it keeps them.
 
@@ -75,6 +109,8 @@ If the old grid keeps every minimum size and the order, nothing is minimized. Wh
 
 Annealing then picks among the splits that fit, so the result isn't always the least disturbing one possible. The same input always gives the same layout. Ten windows take up to half a second, thirty that can't all fit take a few seconds, and a hundred take up to ten.
 
+`--wrap` has an allowance of its own, and likewise tries to rule out every wrapped layout of up to 14 windows. Beyond that, a window that stays minimized is usually `not_found`. With any number, it shows all that aren't too large whenever plain rows hold them. Those take the windows by their frames' left edges, in input order on a tie, start a new row whenever the next minimum width doesn't fit, and are each as tall as their largest minimum height. Wrapping usually adds less than half a second, and about a second and a half on the hardest screens.
+
 ## What's proved, checked and tested
 
 **Proved:**
@@ -82,6 +118,8 @@ Annealing then picks among the splits that fit, so the result isn't always the l
 - Each window that was read is in exactly one screen's plan, on the screen that the C module chose and with the cell that it gave. There it's either shown or minimized, and the JSON's `splits` is built with each one's own name and its own rectangle or reason.
 - `too_large` is given to just the windows that are too large for their screen. `outranked` is given to just the others that have a lower priority than one that's `no_room` or `not_found`.
 - A window only gets `no_room` if each search for a fit with it answered that there's none. A search that ran out of work, had over 14 windows or only guessed never gives that answer, unless a quick sum of the minimum sizes does.
+- With `--wrap`, the same goes for the search for a wrapped layout, and a window that was `not_found` without the option never gets `no_room`.
+- A screen where wrapping gains no window keeps its rectangles. `wrapped_for` is built with just the names of the windows that were gained, in input order.
 - Which window was left of which is worked out just as defined above, and two windows are never each left of the other. A window with no slight overlap counts as it was given. That the search asks for no more order than this is only tested.
 - Input that's accepted has a screen, no two screens or two windows with one name, and no screens that overlap.
 - No layout is printed if the input has a parked frame.
@@ -90,7 +128,8 @@ The proofs stop at the C module, whose answer is only checked on each call for i
 
 **Checked on every run,** with a proof that the check is sound and can't be skipped. If the search ever broke one of these, the program would panic and print no layout.
 - No visible window is below its minimum size.
-- A window that was left of another, counting slight overlaps with any window in the input, is wholly left of it if both show on one screen.
+- A window that was left of another, counting slight overlaps with any window in the input, is wholly left of it if both show on one screen. Only where `--wrap` gained a window may it be wholly above it instead.
+- Wrapping minimizes no window that's shown without it.
 - No window is minimized while one of lower priority shows there, unless it's too large for the screen.
 - The first window of the highest priority is shown, of those that aren't too large. So a screen is only left bare if all of its windows are.
 
@@ -98,5 +137,6 @@ The proofs stop at the C module, whose answer is only checked on each call for i
 - That windows are minimized only when they have to be, and so that `no_room` is true. That takes in the exhaustive search, the quick sum, and trying later windows to fill holes. The windows and their reasons are compared with a search of every pixel, for up to six loose windows, for up to eight that crowd each other across two screens, and for full screens of up to nine with one too many. Larger sets are known to fit: 10 and 20 with their rows scrambled, tiled screens of up to 40 with two too many, and old grids of up to 40.
 - That up to three windows of lower rank don't displace any on a tight screen of up to 22 that were all shown. The claims alone would allow `not_found` for any window but the first.
 - That the disturbance is low. Four windows are compared with every possible tree, and a screen whose frames are already its nested splits stays as it is.
-- The C module's assignment and grid, the measure of disturbance, the count of pairs out of order, and what's printed. test/rules.py works those out again for the built program, with up to three screens and 3,000 windows. It checks the JSON pixel by pixel, and the table against the JSON.
-- Reading the input, the messages and the exit codes, and that good input isn't refused.
+- That a wrapped layout's splits are in reading order, that `--wrap` gains just the windows that it should, and so that its `no_room` is true. Up to seven windows are compared with a search of every pixel. Larger sets are known to fit: up to 14 with no pixel to spare, and plain rows of up to 429. The disturbance of five wrapped windows is compared with every possible tree.
+- The C module's assignment and grid, the measure of disturbance, the count of pairs out of order, and what's printed. test/rules.py works those out again for the built program, with up to three screens and 3,000 windows, with and without `--wrap`. It checks the JSON pixel by pixel, and the table against the JSON.
+- Reading the options and the input, the messages and the exit codes, and that good input isn't refused.
