@@ -119,7 +119,7 @@ Annealing then picks among the splits that fit, so the result isn't always the l
 - `too_large` is given to just the windows that are too large for their screen. `outranked` is given to just the others that have a lower priority than one that's `no_room` or `not_found`.
 - A window only gets `no_room` if each search for a fit with it answered that there's none. A search that ran out of work, had over 14 windows or only guessed never gives that answer, unless a quick sum of the minimum sizes does.
 - With `--wrap`, the same goes for the search for a wrapped layout, and a window that was `not_found` without the option never gets `no_room`.
-- A screen where wrapping gains no window keeps its rectangles. `wrapped_for` is built with just the names of the windows that were gained, in input order.
+- `wrapped_for` is built with just the names of the windows that were gained, in input order.
 - Which window was left of which is worked out just as defined above, and two windows are never each left of the other. A window with no slight overlap counts as it was given. That the search asks for no more order than this is only tested.
 - Input that's accepted has a screen, no two screens or two windows with one name, and no screens that overlap.
 - No layout is printed if the input has a parked frame.
@@ -129,7 +129,7 @@ The proofs stop at the C module, whose answer is only checked on each call for i
 **Checked on every run,** with a proof that the check is sound and can't be skipped. If the search ever broke one of these, the program would panic and print no layout.
 - No visible window is below its minimum size.
 - A window that was left of another, counting slight overlaps with any window in the input, is wholly left of it if both show on one screen. Only where `--wrap` gained a window may it be wholly above it instead.
-- Wrapping minimizes no window that's shown without it.
+- Wrapping minimizes no window that's shown without it, and a screen where it gains none keeps its rectangles.
 - No window is minimized while one of lower priority shows there, unless it's too large for the screen.
 - The first window of the highest priority is shown, of those that aren't too large. So a screen is only left bare if all of its windows are.
 
