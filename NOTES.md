@@ -1,7 +1,7 @@
 # Notes
 
 ## Open questions about the spec
-- **Does "no more than about twice as long as today" hold `--wrap` to each input's own time?** We say that it's about the screens that are slow today, where it's met. A crowded screen that takes 0.02 s today, because only three or four windows show, takes about 0.1 s to arrange the nine that wrapping shows. One that's built to be hard can go from almost no time to 1.5 s. The alternative is a smaller allowance, with more `not_found` and more disturbance.
+- **What should `--align` do where the nearest multiple would make a window smaller than its minimum?** The ticket moves every edge there, but rule 2 outranks it, and the ticket forbids minimizing the window. We send such an edge to the multiple on its other side. If that has no room either, it stays where it is, still blurred, and the output doesn't say so. This is common on a crowded screen, where the splits leave windows at just their minimum. The alternatives are to leave every such edge where it is, or to let a window fall a few pixels short.
 
 ## Rules that must always hold
 1. The visible windows cover each occupied screen's usable area exactly: no pixel is bare, none is covered twice, and nothing sticks out.
@@ -14,6 +14,8 @@
 8. Where no frames slightly overlap, a window was left of another just if its frame ended at or before the column where the other's began.
 9. No layout is ever printed for a desktop with a parked frame.
 10. `--wrap` never minimizes a window that's shown without it, and only changes a screen's rectangles to show more windows.
+11. `--align` never changes which windows are shown, which screen they're on, why one is minimized, or which were gained by wrapping. Rules 1 to 10 hold with it too.
+12. Without `--align`, or with `--align 1`, no edge is moved.
 
 ## Other rules
 - Without `--wrap`, "left of" doesn't allow stacking. Six windows in a row stay six columns, and some are minimized if their minimum widths don't fit, even where two rows of three would hold them.
@@ -27,6 +29,9 @@
 - Among windows of equal priority, those earlier in the input are kept first. A later one still stays if there's room for it.
 - A layout made without `--wrap` needn't be in reading order, since a window may be in a lower row than one that it stays left of. If no wrapped layout holds those windows, `--wrap` gains nothing there. Its `no_room` only speaks of wrapped layouts.
 - `--wrap` can change a reason on a screen that it otherwise leaves alone. `no_room` becomes `not_found` if the search for a wrapped layout gave up.
+- `--wrap` may take about twice as long on a screen that's slow without it. A screen that's quick without it may take many times as long, up to the allowance.
+- For `--align`, an edge is the whole line of one split, so one tight window holds it back for all the windows along it. Edges of different splits move separately, even at the same coordinate, unless rule 3 ties them.
+- Where edges compete for spare pixels, getting each onto a multiple comes before getting any onto its nearest. Either way, the one further left or higher up goes first. No edge moves by N or more, so one that's already on a multiple never makes way.
 - A minimized window isn't moved to another screen, even one with room.
 - A newly attached screen stays empty unless the assignment sends a window there. A screen whose windows are all too large for it is left bare.
 - The distance to a screen is the gap across plus the gap down. A window that's equally close to two screens goes to the one that's listed first.
