@@ -7,6 +7,9 @@ pub const max_coordinate = 2_147_483_647
 pub type Coordinate = Int where -max_coordinate <= it <= max_coordinate
 pub type Length = Int where 0 <= it <= max_coordinate
 
+// Edges are aligned to the multiples of this.
+pub type Step = Int where 1 <= it <= 64
+
 pub data Rect is Json { x: Coordinate, y: Coordinate, width: Length, height: Length }
   where x + width <= max_coordinate and y + height <= max_coordinate, "ends beyond 2147483647"
 

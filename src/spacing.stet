@@ -11,9 +11,9 @@ pub type Line = Size
 pub const start_line = 0
 pub const end_line = 1
 
-data Gap { before: Line, after: Line, pixels: Int }
+pub data Gap { before: Line, after: Line, pixels: Int }
 
-pub type Spacing { line_count: Size = 2, gaps: List<Gap> = [] }
+pub type Spacing { line_count: Size = 2, pub readonly gaps: List<Gap> = [] }
 
 pub fn Spacing.new() -> Spacing { Spacing {} }
 
