@@ -1,7 +1,8 @@
 // A finished layout of one screen, and the rules that it keeps. The search only proposes a Tiling,
-// and nothing that it proposes reaches the user except through Layout.new or Layout.wrapped.
+// and nothing that it proposes reaches the user except through Layout.new, Layout.wrapped or
+// Layout.aligned.
 import ./desktop { Window }
-import ./geometry { Axis, Length, Rect }
+import ./geometry { Axis, Length, Rect, Step }
 
 // Nested splits, each with the length of its first part. A window is known by its index.
 pub type Tiling = window(Size) | split(Axis, Length, Tiling, Tiling)
@@ -70,6 +71,7 @@ pub type Layout {
   pub readonly windows: List<Window>,
   pub readonly places: List<Place>,
   pub readonly gained: List<Size>,  // The windows that are only shown because it's wrapped.
+  pub readonly tiling: Tiling?,     // The splits that gave the shown windows their places.
 }
   // Every window is either shown or minimized.
   claim @places.size == @windows.size
@@ -261,7 +263,7 @@ pub fn Layout.new(area: Rect, windows: [Window], ruled_out: [Size], tiling: Tili
     panic("the search proposed a layout that breaks a rule")
   }
 
-  Layout { area, windows, places, gained: [] }
+  Layout { area, windows, places, gained: [], tiling }
 }
 
 // Shows the windows that `earlier` does, just where it does.
@@ -344,5 +346,35 @@ pub fn Layout.wrapped(self, ruled_out: [Size], tiling: Tiling?) -> Layout {
     panic("the search proposed a wrapped layout that breaks a rule")
   }
 
-  Layout { area: @area, windows: @windows, places, gained }
+  Layout { area: @area, windows: @windows, places, gained, tiling: tiling else @tiling }
+}
+
+fn is_nudged(from: Int, to: Int, step: Step) -> Bool {
+  to == from or (to % step == 0 and (to - from).abs() < step)
+}
+
+fn is_aligned_from(earlier: Place, place: Place, step: Step) -> Bool {
+  :shown(from) = earlier else return place == earlier
+  :shown(to) = place else return false
+  is_nudged(from.x, to.x, step)
+    and is_nudged(from.y, to.y, step)
+    and is_nudged(from.right(), to.right(), step)
+    and is_nudged(from.bottom(), to.bottom(), step)
+}
+
+// Returns what aligning makes of a layout. `tiling` has to show the same windows, with each side
+// where it was or on a multiple of `step` beside that.
+pub fn Layout.aligned(self, tiling: Tiling, step: Step) -> Layout {
+  var places =
+    @places.map(place => if place is :shown(_) { Place.minimized(:not_found) } else { place })
+  tiling.show(@area, edit places)
+  if not (every i in 0..places.size { is_aligned_from(@places[i], places[i], step) }) {
+    panic("an aligned layout may only move edges to the multiples beside them")
+  }
+
+  if not keeps_rules(@area, @windows, places, is_wrapped: not @gained.is_empty()) {
+    panic("aligning proposed a layout that breaks a rule")
+  }
+
+  Layout { ..self, places, tiling }
 }

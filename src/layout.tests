@@ -69,3 +69,13 @@ test "with no gain the rectangles stay, and there's only no room if both searche
   expect wrapped.places == [:shown(screen), :minimized(reason), :minimized(:outranked)]
   expect wrapped.gained.is_empty()
 }
+
+test "the check only lets aligning move a side to a multiple that's less than a step away" {
+  earlier = Place.shown(Rect(3, 3, 40, 40))
+  expect is_aligned_from(earlier, :shown(Rect(3, 0, 37, 48)), 8)
+  expect is_aligned_from(hidden, hidden, 8)
+  wrong = each(Rect(4, 3, 39, 40), Rect(3, -8, 40, 51), Rect(3, 3, 29, 40), Rect(3, 3, 40, 41))
+  expect not is_aligned_from(earlier, :shown(wrong), 8)
+  expect not is_aligned_from(earlier, hidden, 8) and not is_aligned_from(hidden, earlier, 8)
+  expect not is_aligned_from(hidden, :minimized(:not_found), 8)
+}

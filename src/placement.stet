@@ -1,8 +1,9 @@
 // Chooses where a tree's splits go. Panes keep their earlier proportions, as far as their minimum
 // sizes and their order allow.
-import ./geometry { Axis, Rect }
+import ./geometry { Axis, Rect, Step }
 import ./layout { Tiling }
 import ./scene { Scene }
+import ./snap
 import ./spacing { Line, Spacing, end_line, start_line }
 import ./tree { Tree }
 
@@ -75,6 +76,28 @@ fn Outline.spans(self, area: Rect) -> List<(Int, Int)>? {
   })
 }
 
+// Returns each pane's start and length, once the lines of `rects` have moved to multiples of
+// `step`.
+fn Outline.aligned_spans(self, area: Rect, rects: [Rect], step: Step) -> List<(Int, Int)> {
+  origin = area.start(@axis)
+
+  // No pane's line moves here, but the fences get their positions.
+  offsets = @spacing.solve(area.length(@axis), wishes => {
+    for pane, (start, _) in @edges { wishes[start] = rects[pane].start(@axis) - origin }
+  }) else panic("the rectangles keep every gap")
+
+  earlier = offsets.map(offset => origin + offset)
+  positions = snap.to_multiples(@spacing.gaps, earlier, @cuts.map(cut => cut.line), step)
+  @edges.map(((start, end)) => (positions[start], positions[end] - positions[start]))
+}
+
+fn rects_from(columns: [(Int, Int)], rows: [(Int, Int)]) -> List<Rect> {
+  List.filled_by(
+    rows.size,
+    pane => Rect(columns[pane].0, rows[pane].0, columns[pane].1, rows[pane].1),
+  )
+}
+
 // Returns the lowest of a tree's panes and the greatest of their left counts, or none if the tree
 // isn't in reading order.
 fn reading_span(scene: Scene, tree: Tree) -> (Size, Size)? {
@@ -98,10 +121,7 @@ pub fn place(scene: Scene, tree: Tree) -> List<Rect>? {
   if breaks_reading_order(scene, tree) { return none }
   rows = try Outline(scene, tree, :down).spans(scene.area)
   columns = try Outline(scene, tree, :across).spans(scene.area)
-  List.filled_by(
-    rows.size,
-    pane => Rect(columns[pane].0, rows[pane].0, columns[pane].1, rows[pane].1),
-  )
+  rects_from(columns, rows)
 }
 
 // Returns the least length that the tree needs along an axis, or none if it can't keep the order.
@@ -129,4 +149,12 @@ fn tiling_from(scene: Scene, tree: Tree, rects: [Rect]) -> (Tiling, Int, Int) {
 
 pub fn tiling(scene: Scene, tree: Tree) -> Tiling? {
   tiling_from(scene, tree, try place(scene, tree)).0
+}
+
+// `rects` has each pane's rectangle, in splits of this tree that keep the minimum sizes and the
+// order.
+pub fn aligned_tiling(scene: Scene, tree: Tree, rects: [Rect], step: Step) -> Tiling {
+  rows = Outline(scene, tree, :down).aligned_spans(scene.area, rects, step)
+  columns = Outline(scene, tree, :across).aligned_spans(scene.area, rects, step)
+  tiling_from(scene, tree, rects_from(columns, rows)).0
 }
