@@ -264,9 +264,11 @@ test "without --wrap, nothing wraps and the JSON doesn't mention it" with scenar
   })
 }
 
-test "the help describes --wrap" with scenarios {
+test "the help describes --wrap and --align" with scenarios {
   with_tool(() => {
-    expect run_command("--help").stdout.contains("--wrap  wrap windows into rows")
+    help = run_command("--help").stdout
+    expect help.contains("--wrap     wrap windows into rows")
+    expect help.contains("--align N  move the edges between windows to multiples of N")
   })
 }
 
@@ -484,5 +486,211 @@ test "with --wrap, each screen's JSON says what it was wrapped for" with scenari
       + `"pairs_out_of_order":0,"below_minimum":0,"minimized":0}}}]}`
     expect run_command("--json --wrap", input: json.encode(Desktop { screens, windows }))
       == CommandResult { stdout: "{printed}\n" }
+  })
+}
+
+fn scaled_laptop() -> Text {
+  windows: List<Window> = [
+    sized("editor", Rect(1536, 0, 1505, 1440), 640, 400, 9),
+    sized("browser", Rect(3041, 0, 1055, 905), 500, 375),
+    sized("terminal", Rect(3041, 905, 1055, 535), 400, 200),
+  ]
+  on_laptop(windows, Rect(0, 30, 1536, 834))
+}
+
+test "--align moves the edges between windows, but not the border" with scenarios {
+  with_tool(() => {
+    printed = """
+      Screen laptop, 1536x834 at 0,30
+
+      window              splits              old grid
+      editor              904x834 at 0,30     768x417 at 0,30
+      browser             632x522 at 904,30   768x417 at 768,30
+      terminal            632x312 at 904,552  1536x417 at 0,447
+
+      disturbance         1%                  139%
+        from moving       0%                  25%
+        from resizing     0%                  114%
+      pairs out of order  0                   1
+      below minimum size  0                   0
+      minimized           0                   0
+
+      """
+    expect run_command("--align 4", input: scaled_laptop()) == CommandResult { stdout: printed }
+  })
+}
+
+test "--align counts in printed coordinates, and a tie goes to the lower multiple" with scenarios {
+  with_tool(() => {
+    screens: List<Screen> = [
+      Screen { name: "left", usable: Rect(-1366, -738, 1366, 738) },
+      Screen { name: "laptop", usable: Rect(0, 30, 1920, 1050) },
+    ]
+    windows: List<Window> = [
+      Window { name: "mail", frame: Rect(-1366, -738, 682, 738) },
+      Window { name: "chat", frame: Rect(-684, -738, 684, 367) },
+      Window { name: "music", frame: Rect(-684, -371, 684, 371) },
+      Window { name: "editor", frame: Rect(0, 30, 1920, 702) },
+      Window { name: "terminal", frame: Rect(0, 732, 965, 348) },
+      Window { name: "log", frame: Rect(965, 732, 955, 348) },
+    ]
+    printed = `{"screens":[{"name":"left","usable":{"x":-1366,"y":-738,"width":1366,"height":738},`
+      + `"splits":{"shown":[{"name":"mail","frame":{"x":-1366,"y":-738,"width":678,"height":738}},`
+      + `{"name":"chat","frame":{"x":-688,"y":-738,"width":688,"height":370}},`
+      + `{"name":"music","frame":{"x":-688,"y":-368,"width":688,"height":368}}],`
+      + `"minimized":[],`
+      + `"disturbance":{"percent":1,"moved_percent":0,"resized_percent":1,`
+      + `"pairs_out_of_order":0,"below_minimum":0,"minimized":0}},`
+      + `"grid":{"shown":[{"name":"mail","frame":{"x":-1366,"y":-738,"width":683,"height":369}},`
+      + `{"name":"chat","frame":{"x":-683,"y":-738,"width":683,"height":369}},`
+      + `{"name":"music","frame":{"x":-1366,"y":-369,"width":1366,"height":369}}],`
+      + `"minimized":[],`
+      + `"disturbance":{"percent":84,"moved_percent":17,"resized_percent":67,`
+      + `"pairs_out_of_order":1,"below_minimum":0,"minimized":0}}},`
+      + `{"name":"laptop","usable":{"x":0,"y":30,"width":1920,"height":1050},`
+      + `"splits":{"shown":[{"name":"editor","frame":{"x":0,"y":30,"width":1920,"height":698}},`
+      + `{"name":"terminal","frame":{"x":0,"y":728,"width":968,"height":352}},`
+      + `{"name":"log","frame":{"x":968,"y":728,"width":952,"height":352}}],`
+      + `"minimized":[],`
+      + `"disturbance":{"percent":1,"moved_percent":0,"resized_percent":1,`
+      + `"pairs_out_of_order":0,"below_minimum":0,"minimized":0}},`
+      + `"grid":{"shown":[{"name":"editor","frame":{"x":0,"y":30,"width":960,"height":525}},`
+      + `{"name":"terminal","frame":{"x":960,"y":30,"width":960,"height":525}},`
+      + `{"name":"log","frame":{"x":0,"y":555,"width":1920,"height":525}}],`
+      + `"minimized":[],`
+      + `"disturbance":{"percent":171,"moved_percent":58,"resized_percent":112,`
+      + `"pairs_out_of_order":1,"below_minimum":0,"minimized":0}}}]}`
+    expect run_command("--json --align 8", input: json.encode(Desktop { screens, windows }))
+      == CommandResult { stdout: "{printed}\n" }
+  })
+}
+
+test "--align moves a wrapped layout's edges" with scenarios {
+  with_tool(() => {
+    windows: List<Window> = [
+      sized("mail", Rect(-1920, 0, 905, 1080), 500, 300, 5),
+      sized("chat", Rect(-1015, 0, 1015, 1080), 500, 300, 3),
+      sized("editor", Rect(1920, 0, 2560, 1440), 1500, 400, 9),
+    ]
+    printed = """
+      Screen laptop, 1920x1050 at 0,30
+
+      window              splits              old grid
+      mail                900x470 at 0,30     960x525 at 0,30
+      chat                1020x470 at 900,30  960x525 at 960,30
+      editor              1920x580 at 0,500   1920x525 at 0,555
+
+      disturbance         328%                323%
+        from moving       50%                 50%
+        from resizing     278%                273%
+      pairs out of order  2                   2
+      below minimum size  0                   0
+      minimized           0                   0
+
+      Wrapped to show mail.
+      Wrapped to show chat.
+
+      """
+    write_file("desk.json", on_laptop(windows, below_panel))
+    expect run_command("--wrap --align 50 desk.json") == CommandResult { stdout: printed }
+  })
+}
+
+test "--align leaves a lone window, a minimized one and an empty screen as they are"
+    with scenarios {
+  with_tool(() => {
+    screens: List<Screen> = [
+      Screen { name: "laptop", usable: Rect(3, 30, 1363, 737) },
+      Screen { name: "projector", usable: Rect(1366, 0, 1025, 769) },
+      Screen { name: "tv", usable: Rect(0, -2000, 1920, 1080) },
+    ]
+    windows: List<Window> = [
+      Window { name: "notes", frame: Rect(100, 100, 600, 400) },
+      Window { name: "slides", frame: Rect(1366, 0, 700, 769), priority: 2 },
+      Window { name: "timer", frame: Rect(2066, 0, 325, 769) },
+      sized("video", Rect(1400, 50, 900, 600), 1280, 720, 7),
+    ]
+    printed = """
+      Screen laptop, 1363x737 at 3,30
+
+      window              splits            old grid
+      notes               1363x737 at 3,30  1363x737 at 3,30
+
+      disturbance         0%                0%
+        from moving       0%                0%
+        from resizing     0%                0%
+      pairs out of order  0                 0
+      below minimum size  0                 0
+      minimized           0                 0
+
+      Screen projector, 1025x769 at 1366,0
+
+      window              splits             old grid
+      slides              682x769 at 1366,0  512x384 at 1366,0
+      timer               343x769 at 2048,0  513x384 at 1878,0
+      video               minimized          1025x385 at 1366,384
+
+      disturbance         5%                 155%
+        from moving       1%                 34%
+        from resizing     4%                 122%
+      pairs out of order  0                  0
+      below minimum size  0                  1
+      minimized           1                  0
+
+      Minimized video: its minimum size is larger than the screen.
+
+      Screen tv, 1920x1080 at 0,-2000: no windows
+
+      """
+    expect run_command("--align 64", input: json.encode(Desktop { screens, windows }))
+      == CommandResult { stdout: printed }
+  })
+}
+
+test "--align 1 changes nothing" with scenarios {
+  with_tool(() => {
+    printed = `{"screens":[{"name":"laptop","usable":{"x":0,"y":30,"width":1536,"height":834},`
+      + `"splits":{"shown":[{"name":"editor","frame":{"x":0,"y":30,"width":903,"height":834}},`
+      + `{"name":"browser","frame":{"x":903,"y":30,"width":633,"height":524}},`
+      + `{"name":"terminal","frame":{"x":903,"y":554,"width":633,"height":310}}],`
+      + `"minimized":[],`
+      + `"disturbance":{"percent":0,"moved_percent":0,"resized_percent":0,`
+      + `"pairs_out_of_order":0,"below_minimum":0,"minimized":0}},`
+      + `"grid":{"shown":[{"name":"editor","frame":{"x":0,"y":30,"width":768,"height":417}},`
+      + `{"name":"browser","frame":{"x":768,"y":30,"width":768,"height":417}},`
+      + `{"name":"terminal","frame":{"x":0,"y":447,"width":1536,"height":417}}],`
+      + `"minimized":[],`
+      + `"disturbance":{"percent":139,"moved_percent":25,"resized_percent":114,`
+      + `"pairs_out_of_order":1,"below_minimum":0,"minimized":0}}}]}`
+    expect run_command(each("--align 1 --json", "--json"), input: scaled_laptop())
+      == CommandResult { stdout: "{printed}\n" }
+  })
+}
+
+test "--align needs a whole number from 1 to 64" with scenarios {
+  with_tool(() => {
+    (value, problem) = each(
+      ("0", "must be 1 to 64"),
+      ("65", "must be 1 to 64"),
+      ("-4", "must be 1 to 64"),
+      ("1.5", "has to be an integer"),
+      ("", "needs a value after it: N"),
+    )
+    expect run_command("--align {value}".trim(), input: scaled_laptop())
+      == CommandResult { exit_code: 2, stderr: "retile: --align {problem} (see --help)\n" }
+  })
+}
+
+test "--align never takes a window below its minimum size" with scenarios {
+  with_tool(() => {
+    (editor_needs, mail_needs, edge) = each((500, 496, 504), (500, 497, 503), (496, 497, 496))
+    windows = [
+      sized("editor", Rect(0, 0, 503, 600), editor_needs, 600),
+      sized("mail", Rect(503, 0, 497, 600), mail_needs, 600),
+    ]
+    output = json.parse(run_command("--json --align 8", input: on_laptop(windows)).stdout)
+    shown = output.at("screens").item(0).at("splits").at("shown")
+    expect shown.item(0).at("frame").at("width").int() == edge
+    expect shown.item(1).at("frame").at("x").int() == edge
   })
 }

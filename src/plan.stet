@@ -1,9 +1,10 @@
 // Works out what happens on each screen of a desktop.
 part proofs/plan
 
+import ./align
 import ./desktop { Desktop, Screen, Window }
 import ./disturbance { Disturbance }
-import ./geometry { Rect }
+import ./geometry { Rect, Step }
 import ./layout { Layout, Place, only_shows_more }
 import ./legacy { Assignment, Legacy, WindowRecord }
 import ./order
@@ -58,7 +59,7 @@ spec fn keeps_order(splits: Layout, everyone: [Window], may_wrap: Bool) -> Bool 
   }
 }
 
-pub fn for_desktop(desktop: Desktop, may_wrap: Bool = false) -> List<ScreenPlan> {
+pub fn for_desktop(desktop: Desktop, may_wrap: Bool = false, step: Step = 1) -> List<ScreenPlan> {
   spec counted = order.with_overhangs(desktop.windows)
 
   // Each screen gets a layout of its own usable area.
@@ -124,7 +125,8 @@ pub fn for_desktop(desktop: Desktop, may_wrap: Bool = false) -> List<ScreenPlan>
     }
 
     plain = search.arrange(screen.usable, windows)
-    splits = if may_wrap { wrap.show_more(plain) } else { plain }
+    unaligned = if may_wrap { wrap.show_more(plain) } else { plain }
+    splits = align.edges(unaligned, step)
     prove keeps_order(splits, desktop.windows, may_wrap) by {
       order_is_kept(splits, everyone, desktop.windows, may_wrap)
     }
