@@ -2,7 +2,7 @@
 //
 // Each goes to its nearest multiple, unless that would break a minimum size or the order.
 import ./geometry { Rect, Step }
-import ./layout { Layout, Tiling }
+import ./layout { Layout, Tiling, only_aligns }
 import ./placement
 import ./scene { Scene }
 import ./tree { Tree }
@@ -16,6 +16,9 @@ fn tree_of(tiling: Tiling, panes: Map<Size, Size>) -> Tree {
 }
 
 pub fn edges(layout: Layout, step: Step) -> Layout {
+  claim only_aligns(layout, result, step)
+  claim if step == 1 { result == layout }
+
   if step == 1 { return layout }
   tiling = layout.tiling else return layout
 

@@ -349,6 +349,29 @@ pub fn Layout.wrapped(self, ruled_out: [Size], tiling: Tiling?) -> Layout {
   Layout { area: @area, windows: @windows, places, gained, tiling: tiling else @tiling }
 }
 
+spec fn stays_or_snaps(from: Int, to: Int, step: Step) -> Bool {
+  to == from or (to % step == 0 and from - step < to < from + step)
+}
+
+// The same windows are shown, the same were gained, and the others have the same reasons. Each side
+// of a window is where it was, or on a multiple of `step` that's less than a step away.
+pub spec fn only_aligns(earlier: Layout, aligned: Layout, step: Step) -> Bool {
+  aligned.area == earlier.area
+    and aligned.windows == earlier.windows
+    and aligned.gained == earlier.gained
+    and every i in 0..earlier.windows.size {
+      if earlier.places[i] is :shown(from) {
+        aligned.places[i] is :shown(to)
+          and stays_or_snaps(from.x, to.x, step)
+          and stays_or_snaps(from.y, to.y, step)
+          and stays_or_snaps(from.x + from.width, to.x + to.width, step)
+          and stays_or_snaps(from.y + from.height, to.y + to.height, step)
+      } else {
+        aligned.places[i] == earlier.places[i]
+      }
+    }
+}
+
 fn is_nudged(from: Int, to: Int, step: Step) -> Bool {
   to == from or (to % step == 0 and (to - from).abs() < step)
 }
@@ -365,6 +388,8 @@ fn is_aligned_from(earlier: Place, place: Place, step: Step) -> Bool {
 // Returns what aligning makes of a layout. `tiling` has to show the same windows, with each side
 // where it was or on a multiple of `step` beside that.
 pub fn Layout.aligned(self, tiling: Tiling, step: Step) -> Layout {
+  claim only_aligns(self, result, step)
+
   var places =
     @places.map(place => if place is :shown(_) { Place.minimized(:not_found) } else { place })
   tiling.show(@area, edit places)

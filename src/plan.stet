@@ -5,7 +5,7 @@ import ./align
 import ./desktop { Desktop, Screen, Window }
 import ./disturbance { Disturbance }
 import ./geometry { Rect, Step }
-import ./layout { Layout, Place, only_shows_more }
+import ./layout { Layout, Place, only_aligns, only_shows_more }
 import ./legacy { Assignment, Legacy, WindowRecord }
 import ./order
 import ./search
@@ -96,10 +96,26 @@ pub fn for_desktop(desktop: Desktop, may_wrap: Bool = false, step: Step = 1) -> 
   // wrapping, it may be wholly above it instead.
   claim every plan in result { keeps_order(plan.splits, desktop.windows, may_wrap) }
 
-  // Each screen has its plain layout, or with wrapping, one that only differs to show more.
+  // Unless it's aligned, each screen has its plain layout, or with wrapping, one that only differs
+  // to show more.
+  claim if step == 1 {
+    every plan in result {
+      any search.arrange(_, _, _) returned plain {
+        if may_wrap { only_shows_more(plain, plan.splits) } else { plan.splits == plain }
+      }
+    }
+  }
+
+  // Aligning only moves the edges of such a layout.
   claim every plan in result {
     any search.arrange(_, _, _) returned plain {
-      if may_wrap { only_shows_more(plain, plan.splits) } else { plan.splits == plain }
+      if may_wrap {
+        any wrap.show_more(_, _) returned wrapped {
+          only_shows_more(plain, wrapped) and only_aligns(wrapped, plan.splits, step)
+        }
+      } else {
+        only_aligns(plain, plan.splits, step)
+      }
     }
   }
 

@@ -7,6 +7,8 @@ import ./spacing { Gap, Line, end_line, start_line }
 
 // A tie goes to the lower one.
 fn nearest_multiple(position: Int, step: Step) -> Int {
+  claim result % step == 0 and -step <= 2 * (result - position) < step
+
   past = position.floor_mod(step)
   if 2 * past <= step { position - past } else { position - past + step }
 }
