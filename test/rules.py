@@ -1,5 +1,6 @@
 #!/usr/bin/env python3
 """Runs the built program on random desktops, small and large, and checks what it prints."""
+import itertools
 import json
 import math
 import os
@@ -20,6 +21,7 @@ SCREENS = [
     {"name": "projector", "usable": rect(-1500, 600, 800, 600)},
 ]
 AXES = [("x", "width"), ("y", "height")]
+STEPS = itertools.cycle([4, 64, 5, 8, 50, 2, 16])
 EXPLANATIONS = {
     "too_large": "its minimum size is larger than the screen",
     "no_room": "no splits fit it in with the windows kept before it",
@@ -167,6 +169,51 @@ def check_gains(plain, wrapped, names):
             assert each["name"] in gained or each in wrapped["minimized"]
 
 
+def check_edges(area, sides, step, keeps_rules):
+    """`sides` has a pair for each side of each window along one axis: where it was, and where it is.
+    `keeps_rules` says whether other places for those sides would do."""
+    def nearest(side):
+        return side if side in area else math.ceil(Fraction(side, step) - Fraction(1, 2)) * step
+
+    rounded = [nearest(old) for old, _ in sides]
+    if keeps_rules(rounded):
+        assert [new for _, new in sides] == rounded
+
+    # An edge only misses its nearest multiple, or both of them, if a rule holds it back.
+    for old, new in set(sides):
+        if new == nearest(old):
+            continue
+        beside = [old - old % step, old + -old % step]
+        assert old not in area and (new == old or new in beside)
+        for better in beside if new == old else [nearest(old)]:
+            assert not keeps_rules([better if pair == (old, new) else pair[1] for pair in sides])
+
+
+def check_aligned(before, after, windows, step):
+    """Compares one screen's JSON without --align and with it."""
+    area, old, new = before["usable"], before["splits"], after["splits"]
+    assert list(new) == list(old) and new["minimized"] == old["minimized"]
+    assert new.get("wrapped_for") == old.get("wrapped_for") and after["grid"] == before["grid"]
+    assert [each["name"] for each in new["shown"]] == [each["name"] for each in old["shown"]]
+
+    shown = [windows[each["name"]] for each in old["shown"]]
+    for at, size in AXES:
+        def ends(frame):
+            return frame[at], frame[at] + frame[size]
+
+        def keeps_rules(sides):
+            spans = list(zip(shown, sides[::2], sides[1::2]))
+            if any(end - start < window[f"min_{size}"] for window, start, end in spans):
+                return False
+            return at == "y" or old.get("wrapped_for") or all(
+                end <= start or not was_left_of(window, other)
+                for window, _, end in spans for other, start, _ in spans)
+
+        sides = [pair for a, b in zip(old["shown"], new["shown"])
+                 for pair in zip(ends(a["frame"]), ends(b["frame"]))]
+        check_edges(ends(area), sides, step, keeps_rules)
+
+
 def check_screen(screen, report, windows):
     """`windows` has those that belong on this screen, by name, in the order of the input."""
     area, splits, grid = screen["usable"], report["splits"], report["grid"]
@@ -242,15 +289,21 @@ def reasons_in(reports):
 def check(screens, windows):
     """Returns the reasons that were given without --wrap, and those with it."""
     desktop = json.dumps({"screens": screens, "windows": windows}).encode()
+    step = next(STEPS)
+    align = ["--align", str(step)]
     with ThreadPoolExecutor() as pool:
-        plain, wrapped = pool.map(lambda options: run(options, desktop), [[], ["--wrap"]])
+        plain, wrapped, *aligned = pool.map(lambda options: run(options, desktop),
+                                            [[], ["--wrap"], align, ["--wrap", *align]])
     frames = [each["frame"] for each in windows]
     windows = [{**each, "counted_end": counted_end(each["frame"], frames)} for each in windows]
-    for screen, before, after in zip(screens, plain, wrapped, strict=True):
+    for screen, before, after, *moved in zip(screens, plain, wrapped, *aligned, strict=True):
         own = {each["name"]: each for each in windows if home(each, screens) is screen}
-        check_screen(screen, before, own)
-        check_screen(screen, after, own)
+        for report in [before, after, *moved]:
+            check_screen(screen, report, own)
         check_gains(before["splits"], after["splits"], own)
+        check_gains(moved[0]["splits"], moved[1]["splits"], own)
+        check_aligned(before, moved[0], own, step)
+        check_aligned(after, moved[1], own, step)
     return reasons_in(plain), reasons_in(wrapped)
 
 
