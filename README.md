@@ -86,6 +86,16 @@ Each screen is settled by itself, and no window changes screen.
 3. Once one isn't kept, only the others of its priority are still tried.
 4. If no window was gained, the screen keeps exactly the rectangles that it has without the option. Otherwise it gets the least disturbing wrapped layout that the search finds.
 
+## Aligning
+
+On a display that's scaled to 125%, only every fourth coordinate falls on a real pixel, and a window that starts anywhere else looks blurred. `--align 4` lines the windows up with those. N in `--align N` is a whole number from 1 to 64, and 1 changes nothing. Any other value is refused with exit 2.
+
+The splits are worked out as usual, with or without `--wrap`. Then each edge between windows, upright or level, moves to the nearest multiple of N, for the windows on both of its sides. Multiples are counted in the coordinates that are printed, and not from the screen's corner. A tie goes to the lower one, so with N = 8, 732 becomes 728, and -684 becomes -688. An edge along the border of the usable area stays where it is.
+
+**The minimum sizes and the order still hold, so on a tight screen an edge can miss its nearest multiple.** That only happens on a screen where moving every edge there would make a window too small. An edge that's held back goes to the multiple on its other side, or stays where it is if there's no room for that either. The output doesn't point those out.
+
+Aligning never changes which windows are shown, which screen they're on, why one is minimized, or which were gained by wrapping. The table and the JSON give the aligned rectangles, and the splits' figures describe those. The old grid isn't aligned.
+
 ## Output
 
 With `--json`, each of `screens` has its `name` and `usable`, and two layouts, `splits` and `grid`. A layout has `shown` (each with a `name` and a `frame`), `minimized` (each with a `name` and a `reason`) and `disturbance`. With `--wrap`, `splits` also has `wrapped_for`, which names the windows that were gained, in input order, and may be empty.
@@ -120,16 +130,18 @@ Annealing then picks among the splits that fit, so the result isn't always the l
 - A window only gets `no_room` if each search for a fit with it answered that there's none. A search that ran out of work, had over 14 windows or only guessed never gives that answer, unless a quick sum of the minimum sizes does.
 - With `--wrap`, the same goes for the search for a wrapped layout, and a window that was `not_found` without the option never gets `no_room`.
 - `wrapped_for` is built with just the names of the windows that were gained, in input order.
+- With N = 1, which is the default, aligning leaves a layout as it is.
 - Which window was left of which is worked out just as defined above, and two windows are never each left of the other. A window with no slight overlap counts as it was given. That the search asks for no more order than this is only tested.
 - Input that's accepted has a screen, no two screens or two windows with one name, and no screens that overlap.
 - No layout is printed if the input has a parked frame.
 
 The proofs stop at the C module, whose answer is only checked on each call for its length and for naming attached screens. They also stop at the records that are handed to the JSON encoder, and say nothing of the table. They don't show that the program finishes without a panic.
 
-**Checked on every run,** with a proof that the check is sound and can't be skipped. If the search ever broke one of these, the program would panic and print no layout.
+**Checked on every run,** with a proof that the check is sound and can't be skipped. If the search or the aligning ever broke one of these, the program would panic and print no layout.
 - No visible window is below its minimum size.
 - A window that was left of another, counting slight overlaps with any window in the input, is wholly left of it if both show on one screen. Only where `--wrap` gained a window may it be wholly above it instead.
 - Wrapping minimizes no window that's shown without it, and a screen where it gains none keeps its rectangles.
+- Aligning shows the same windows on the same screens, with the same reasons and the same gains. Each side of a window stays, or goes to a multiple of N that's less than N away.
 - No window is minimized while one of lower priority shows there, unless it's too large for the screen.
 - The first window of the highest priority is shown, of those that aren't too large. So a screen is only left bare if all of its windows are.
 
@@ -138,5 +150,6 @@ The proofs stop at the C module, whose answer is only checked on each call for i
 - That up to three windows of lower rank don't displace any on a tight screen of up to 22 that were all shown. The claims alone would allow `not_found` for any window but the first.
 - That the disturbance is low. Four windows are compared with every possible tree, and a screen whose frames are already its nested splits stays as it is.
 - That a wrapped layout's splits are in reading order, that `--wrap` gains just the windows that it should, and so that its `no_room` is true. Up to seven windows are compared with a search of every pixel. Larger sets are known to fit: up to 14 with no pixel to spare, and plain rows of up to 429. The disturbance of five wrapped windows is compared with every possible tree.
-- The C module's assignment and grid, the measure of disturbance, the count of pairs out of order, and what's printed. test/rules.py works those out again for the built program, with up to three screens and 3,000 windows, with and without `--wrap`. It checks the JSON pixel by pixel, and the table against the JSON.
+- That `--align` moves every edge to its nearest multiple where no window would be too small, that it only holds one back for a minimum size or the order, and that the border stays. The claims alone would allow it to move nothing. Up to five edges are compared with every possible move.
+- The C module's assignment and grid, the measure of disturbance, the count of pairs out of order, and what's printed. test/rules.py works those out again for the built program, with up to three screens and 3,000 windows, with and without `--wrap` and `--align`. It checks the JSON pixel by pixel, and the table against the JSON.
 - Reading the options and the input, the messages and the exit codes, and that good input isn't refused.
