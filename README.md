@@ -140,7 +140,7 @@ The proofs stop at the C module, whose answer is only checked on each call for i
 **Checked on every run,** with a proof that the check is sound and can't be skipped. If the search or the aligning ever broke one of these, the program would panic and print no layout.
 - No visible window is below its minimum size.
 - A window that was left of another, counting slight overlaps with any window in the input, is wholly left of it if both show on one screen. Only where `--wrap` gained a window may it be wholly above it instead.
-- Wrapping minimizes no window that's shown without it, and a screen where it gains none keeps its rectangles.
+- Wrapping minimizes no window that's shown without it, and a screen where it gains none keeps its rectangles. That they're then aligned alike is only tested.
 - Aligning shows the same windows on the same screens, with the same reasons and the same gains. Each side of a window stays, or goes to a multiple of N that's less than N away.
 - No window is minimized while one of lower priority shows there, unless it's too large for the screen.
 - The first window of the highest priority is shown, of those that aren't too large. So a screen is only left bare if all of its windows are.
