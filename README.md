@@ -125,17 +125,17 @@ Annealing then picks among the splits that fit, so the result isn't always the l
 
 **Proved:**
 - If a screen's splits show any window, each pixel of its usable area is in exactly one window, and no window reaches outside it.
-- Each window that was read is in exactly one screen's plan, on the screen that the C module chose and with the cell that it gave. There it's either shown or minimized, and the JSON's `splits` is built with each one's own name and its own rectangle or reason.
+- No window is lost or repeated. Each is either shown or minimized, on the screen that the C module chose.
+- A screen's `splits` in the JSON lists each of its windows once, with its own rectangle or reason. Its `wrapped_for` names just the windows that were gained, in input order.
 - `too_large` is given to just the windows that are too large for their screen. `outranked` is given to just the others that have a lower priority than one that's `no_room` or `not_found`.
-- A window only gets `no_room` if each search for a fit with it answered that there's none. A search that ran out of work, had over 14 windows or only guessed never gives that answer, unless a quick sum of the minimum sizes does.
-- With `--wrap`, the same goes for the search for a wrapped layout, and a window that was `not_found` without the option never gets `no_room`.
-- `wrapped_for` is built with just the names of the windows that were gained, in input order.
-- With N = 1, which is the default, aligning leaves a layout as it is.
+- A window only gets `no_room` if, when its turn came, a quick sum of the minimum sizes or a finished search ruled it out, and never on a guess. That those two answer rightly is only tested. If another window is `not_found`, there may still be a layout that holds them all.
+- The same goes for `no_room` with `--wrap`, and a window that was `not_found` without the option never gets it.
+- Aligning with N = 1 leaves a layout as it is.
 - Which window was left of which is worked out just as defined above, and two windows are never each left of the other. A window with no slight overlap counts as it was given. That the search asks for no more order than this is only tested.
 - Input that's accepted has a screen, no two screens or two windows with one name, and no screens that overlap.
 - No layout is printed if the input has a parked frame.
 
-The proofs stop at the C module, whose answer is only checked on each call for its length and for naming attached screens. They also stop at the records that are handed to the JSON encoder, and say nothing of the table. They don't show that the program finishes without a panic.
+The proofs stop at each screen's entry for the JSON. Gathering those entries and printing them is only tested, and so is the table. They also stop at the C module, where each call is only checked for giving every window an attached screen. They don't show that the program finishes without a panic.
 
 **Checked on every run,** with a proof that the check is sound and can't be skipped. If the search or the aligning ever broke one of these, the program would panic and print no layout.
 - No visible window is below its minimum size.
@@ -152,4 +152,4 @@ The proofs stop at the C module, whose answer is only checked on each call for i
 - That a wrapped layout's splits are in reading order, that `--wrap` gains just the windows that it should, and so that its `no_room` is true. Up to seven windows are compared with a search of every pixel. Larger sets are known to fit: up to 14 with no pixel to spare, and plain rows of up to 429. The disturbance of five wrapped windows is compared with every possible tree.
 - That `--align` moves every edge to its nearest multiple where no window would be too small, that it only holds one back for a minimum size or the order, and that the border stays. The claims alone would allow it to move nothing. Up to five edges are compared with every possible move.
 - The C module's assignment and grid, the measure of disturbance, the count of pairs out of order, and what's printed. test/rules.py works those out again for the built program, with up to three screens and 3,000 windows, with and without `--wrap` and `--align`. It checks the JSON pixel by pixel, and the table against the JSON.
-- Reading the options and the input, the messages and the exit codes, and that good input isn't refused.
+- Reading the options and the input, the messages and the exit codes, and that good input isn't refused. That includes that nothing is wrapped or aligned unless you ask for it.
