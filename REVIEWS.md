@@ -38,3 +38,40 @@ README.md or NOTES.md names each of these gaps, so none counts as a bug. The scr
 7. **One pixel of overlap decides whether there's an order.** Take two halves of the screen that each need 1000 columns. If they overlap by 32, one is minimized. By 33, they're stacked, and "pairs out of order" is 0.
 8. **Invisible borders can cost a window.** Four tiles, parted at 960 above and 950 below, have minimum widths of 1000 and 900 above, 900 and 1000 below, and minimum heights of 540. All four show. With 7-pixel borders at the sides and bottom, one is minimized.
 9. **`--align 0 --align 4` is accepted,** though the ticket refuses any value outside 1 to 64.
+
+## 2027-01-07, a second review, at b1a6315
+
+One bug: a window can be left one pixel wide though there's room. This review looked where the first didn't, and above all at whether the rectangles are usable. The first review's bug is still open.
+
+### Tried
+- 1,200 desktops of 4 to 30 windows from three monitors, with all, some or none of the windows giving minimums. They pass the checks in test/rules.py, as do 756 of them with `--wrap`, and with `--wrap --align 64`. Their shown windows were also mirrored and shuffled, to compare the answers.
+- 10,500 desktops of 3 to 10 snapped windows, looking for slivers.
+- 593 screens of 8 to 11 windows against a search of wrapped layouts that was written for this review. `--wrap` gained just the right windows on each.
+- 2,855 known tilings of 3 to 14 windows, given with borders, gaps, jitter, wide overlaps, scrambled rows or one more window of low priority. None of the tiles was minimized.
+- Numbers with points, exponents or too many digits, nulls, a byte order mark, UTF-16, bad UTF-8, half a surrogate pair, right-to-left marks, very long names, a million open brackets, and the internal field `overhang`. Each was read rightly or refused with exit 2.
+- Odd spellings of the options, a slow pipe, a closed input, and running the program through a link, with no environment, or without main.foreign.
+- 20 to 3,000 small windows beside two or three large ones. Up to 1,000 took under 4 s. One heap of 3,000 took 59 s, which is more windows than a user would have.
+
+### Bugs
+**1. A window is squeezed to one pixel wide, though there's room for it.** Four half-screen windows from two monitors come to one. With no options:
+
+    {"screens": [{"name": "s", "usable": {"x": 0, "y": 0, "width": 1920, "height": 1080}}],
+     "windows": [{"name": "terminal", "frame": {"x": 0, "y": 0, "width": 960, "height": 1080}},
+                 {"name": "editor", "frame": {"x": 960, "y": 0, "width": 960, "height": 1080}, "min_width": 960},
+                 {"name": "notes", "frame": {"x": 1920, "y": 0, "width": 960, "height": 1080}},
+                 {"name": "mail", "frame": {"x": 2880, "y": 0, "width": 960, "height": 1080}, "min_width": 640}]}
+
+- **Right answer:** terminal and notes, which were the same size, share the 320 columns that the other two leave. Widths of 160, 960, 160 and 640 keep every rule and score 138%. The program prints just that if terminal is given a `min_width` of 160. README.md doesn't promise the best layout, and the default minimum is 1, but no owner would want a window to vanish for nothing, at 87 times the disturbance.
+- **What it did:** widths of 319, 960, **1** and 640, scoring 12,025%. notes is `1x1080 at 1279,0` and counts as shown, so nothing names it as minimized. It's the same with `--wrap`, and notes is still 1 wide if mail only needs 500.
+- **How often:** 124 of 6,000 desktops had a window one pixel thin, where the same windows could all have had at least 50x50. These had 4 to 10 windows snapped on three monitors, with minimum widths from 320 to 960, and three windows in ten giving no minimum. It wasn't seen with only three windows, or where no window gave a minimum.
+
+### For the owner to decide
+These follow from README.md or NOTES.md, and aren't in the first review's list. The screen is 1920x1080 at 0,0.
+
+1. **A window of low priority can crush the most important one.** A maximized editor has priority 9 and no minimum. A video from the monitor to its right has priority 0 and a minimum of 1900x1000. The editor gets 20 columns.
+2. **One ordinary window can get the whole desktop refused.** Two windows named "Terminal", an empty name, `"screen": ""`, `"min_width": 0` and `"x": 960.0` each give exit 2 and no layout. So does a mirrored projector that's listed as a screen.
+3. **A misspelled screen counts as unplugged, without warning.** A window with `"screen": "Desk"` stays where its frame is, while the attached `desk` has no windows.
+4. **A pinwheel that already covers the screen loses a window.** Four windows of 1280x360 and 640x720 stand around one of 640x360, each at its minimum size. One is minimized even with `--wrap`, though no monitor changed. With no minimums, all five are resized.
+5. **`--wrap` can make a sure reason unsure.** Two windows that each need 1200x700 come before 13 with no minimums. The second is `no_room` without the option, but `not_found` with it, though those two can never share the screen.
+
+NOTES.md also says that `--wrap` gains nothing where the windows already shown have no wrapped layout. That didn't arise on any of the 593 screens above.
