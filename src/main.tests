@@ -694,3 +694,35 @@ test "--align never takes a window below its minimum size" with scenarios {
     expect shown.item(1).at("frame").at("x").int() == edge
   })
 }
+
+fn with_chat_min_height(pixels: Int) -> Text {
+  `{"screens": [{"name": "s", "usable": {"x": 0, "y": 0, "width": 1920, "height": 1080}}],`
+    + `"windows": [{"name": "editor", "frame": {"x": 0, "y": 0, "width": 1280, "height": 1080},`
+    + `"min_width": 0, "min_height": 0},`
+    + `{"name": "chat", "frame": {"x": 1280, "y": 0, "width": 640, "height": 1080},`
+    + "\"min_width\": 400, \"min_height\": {pixels}}]}"
+}
+
+test "a minimum of 0 is no minimum, and a negative one is refused by name" with scenarios {
+  with_tool(() => {
+    printed = """
+      Screen s, 1920x1080 at 0,0
+
+      window              splits              old grid
+      editor              1280x1080 at 0,0    960x1080 at 0,0
+      chat                640x1080 at 1280,0  960x1080 at 960,0
+
+      disturbance         0%                  50%
+        from moving       0%                  8%
+        from resizing     0%                  42%
+      pairs out of order  0                   0
+      below minimum size  0                   0
+      minimized           0                   0
+
+      """
+    expect run_command("", input: with_chat_min_height(0)) == CommandResult { stdout: printed }
+    message = "retile: \"windows[1].min_height\": must be 0 to 2147483647\n"
+    expect run_command("", input: with_chat_min_height(-1))
+      == CommandResult { exit_code: 2, stderr: message }
+  })
+}
