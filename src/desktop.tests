@@ -10,6 +10,27 @@ test "a window needs only a name and a frame" {
     == [Window { name: "mail", frame: Rect(-5, 0, 10, 20) }]
 }
 
+test "either minimum is read as given, as left out if it's 0, or else is refused by name" (
+  pixels: Int,
+) {
+  field = each("min_width", "min_height")
+  given = input([lid], [mail.replace(`"mail"`, "\"mail\",\"{field}\":{pixels}")])
+  if pixels == 0 {
+    expect parse(given) == parse(input([lid], [mail]))
+  } else if 0 < pixels <= max_coordinate {
+    window = parse(given).windows[0]
+    expect (window.min_width, window.min_height)
+      == if field == "min_width" { (pixels, 1) } else { (1, pixels) }
+  } else {
+    _ = parse(given) catch json.Error(e) {
+      expect e.path == "windows[0].{field}"
+      return
+    }
+
+    panic("it has to be refused")
+  }
+}
+
 test "names have to differ, and there has to be a screen" {
   expect parse(input([], [mail])) fails Problem.no_screens
   expect parse(input([lid, lid], [])) fails Problem.repeated_screen("lid")
@@ -30,7 +51,7 @@ test "a number out of range or a misspelled field is refused" {
     (`"height":20`, `"height":-1`),
     (`"x":-5`, `"x":2147483640`),
     (`"x":-5`, `"x":-2147483648`),
-    (`"mail"`, `"mail","min_width":0`),
+    (`"mail"`, `"mail","min_width":-1`),
     (`"mail"`, `"mail","minwidth":9`),
     (`"mail"`, `"mail","overhang":1`),
   )
