@@ -37,5 +37,5 @@
 - A newly attached screen stays empty unless the assignment sends a window there. A screen whose windows are all too large for it is left bare.
 - The distance to a screen is the gap across plus the gap down. A window that's equally close to two screens goes to the one that's listed first.
 - The old grid is filled row by row in the order of the input, stretches a short last row, and ignores minimum sizes and priorities.
-- Input is refused if it has no screen, screens that overlap (list a mirrored pair once), two screens or two windows with one name, an empty name, an unknown field, a size below 1, or a size or an edge beyond ±2,147,483,647, which is what the C module can hold.
+- Input is refused if it has no screen, screens that overlap (list a mirrored pair once), two screens or two windows with one name, an empty name, an unknown field, a frame or a screen whose size is below 1, or a size or an edge beyond ±2,147,483,647, which is what the C module can hold.
 - If input that's well formed has a parked frame and other faults too, the message is about the parked frame.

@@ -40,7 +40,7 @@ It exits with 0 even if windows were minimized, with 2 for input that it can't u
                    "screen": "left", "min_width": 500, "min_height": 400, "priority": 5}]
     }
 
-`screens` are those attached now, each with its area less any panels. A window's `frame` is where it stood before the change. Its other fields are optional: the minimums are 1 and the priority is 0 unless given.
+`screens` are those attached now, each with its area less any panels. A window's `frame` is where it stood before the change. Its other fields are optional: the minimums are 1 and the priority is 0 unless given. A minimum of 0 is the same as leaving it out, and a negative one is refused.
 
 A window goes to its `screen` if that's attached, so it returns there on docking again. Otherwise it goes to the screen that its frame overlaps most, or else to the nearest.
 

@@ -13,8 +13,9 @@ pub data Window {
   name: Name,
   frame: Area,
   screen: Name? = none,  // The screen that it belongs on, which may have been unplugged.
-  min_width: Pixels = 1,
-  min_height: Pixels = 1,
+  // Window systems give 0 for no minimum, which `parse` turns into 1.
+  min_width: Length = 1,
+  min_height: Length = 1,
   priority: Int = 0,  // The lowest are minimized first.
   // How many columns at the frame's right don't count toward the order. It depends on the other
   // windows, so order.with_overhangs works it out.
@@ -30,6 +31,10 @@ pub fn Window.was_left_of(self, other: Window) -> Bool { @counted_end() <= other
 
 pub fn Window.fits_in(self, rect: Rect) -> Bool {
   @min_width <= rect.width and @min_height <= rect.height
+}
+
+fn Window.at_least_a_pixel(self) -> Window {
+  Window { ..self, min_width: max(@min_width, 1), min_height: max(@min_height, 1) }
 }
 
 // Some systems report a minimized window with its x and y both here, and not where it stood.
@@ -101,6 +106,11 @@ pub fn parse(input: [u8]) -> Desktop {
     }
   }
 
+  // No window can be given an empty rectangle.
+  claim if succeeds {
+    every window in result.windows { window.min_width >= 1 and window.min_height >= 1 }
+  }
+
   desktop = json.decode_strict<Desktop>(input)
   if desktop.windows.first_where(window => window.is_parked()) is some(window) {
     fail Problem.parked_window(window.name)
@@ -123,5 +133,5 @@ pub fn parse(input: [u8]) -> Desktop {
     }
   }
 
-  desktop
+  Desktop { ..desktop, windows: desktop.windows.map(window => window.at_least_a_pixel()) }
 }
