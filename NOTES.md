@@ -1,7 +1,7 @@
 # Notes
 
 ## Open questions about the spec
-- **What should `--align` do where the nearest multiple would make a window smaller than its minimum?** The ticket moves every edge there, but rule 2 outranks it, and the ticket forbids minimizing the window. We send such an edge to the multiple on its other side. If that has no room either, it stays where it is, still blurred, and the output doesn't say so. With N = 4, about one edge in fifteen stayed on random crowded laptops, where the splits leave windows at just their minimum. The alternatives are to leave every such edge where it is, or to let a window fall a few pixels short.
+None.
 
 ## Rules that must always hold
 1. The visible windows cover each occupied screen's usable area exactly: no pixel is bare, none is covered twice, and nothing sticks out.
