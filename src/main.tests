@@ -726,3 +726,125 @@ test "a minimum of 0 is no minimum, and a negative one is refused by name" with 
       == CommandResult { exit_code: 2, stderr: message }
   })
 }
+
+fn on_full_hd(windows: [Window]) -> Text {
+  json.encode(Desktop { screens: [Screen { name: "s", usable: Rect(0, 0, 1920, 1080) }], windows })
+}
+
+test "equal windows share what the minimum widths in their row leave" with scenarios {
+  with_tool(() => {
+    windows = [
+      sized("terminal", Rect(0, 0, 960, 1080), 1, 1),
+      sized("editor", Rect(960, 0, 960, 1080), 960, 1),
+      sized("notes", Rect(1920, 0, 960, 1080), 1, 1),
+      sized("mail", Rect(2880, 0, 960, 1080), 600, 1),
+    ]
+    printed = """
+      Screen s, 1920x1080 at 0,0
+
+      window              splits              old grid
+      terminal            180x1080 at 0,0     960x540 at 0,0
+      editor              960x1080 at 180,0   960x540 at 960,0
+      notes               180x1080 at 1140,0  960x540 at 0,540
+      mail                600x1080 at 1320,0  960x540 at 960,540
+
+      disturbance         118%                250%
+        from moving       4%                  50%
+        from resizing     115%                200%
+      pairs out of order  0                   3
+      below minimum size  0                   0
+      minimized           0                   0
+
+      """
+    expect run_command("", input: on_full_hd(windows)) == CommandResult { stdout: printed }
+  })
+}
+
+test "a column shares its height in the same way" with scenarios {
+  with_tool(() => {
+    windows = [
+      sized("terminal", Rect(0, 0, 1920, 440), 1000, 1),
+      sized("mail", Rect(0, 1520, 1920, 640), 1000, 340),
+      sized("editor", Rect(0, 440, 1920, 640), 1000, 540),
+      sized("notes", Rect(0, 1080, 1920, 440), 1000, 1),
+    ]
+    printed = `{"screens":[{"name":"s","usable":{"x":0,"y":0,"width":1920,"height":1080},`
+      + `"splits":{"shown":[{"name":"terminal","frame":{"x":0,"y":0,"width":1920,"height":100}},`
+      + `{"name":"mail","frame":{"x":0,"y":740,"width":1920,"height":340}},`
+      + `{"name":"editor","frame":{"x":0,"y":100,"width":1920,"height":540}},`
+      + `{"name":"notes","frame":{"x":0,"y":640,"width":1920,"height":100}}],`
+      + `"minimized":[],`
+      + `"disturbance":{"percent":82,"moved_percent":3,"resized_percent":79,`
+      + `"pairs_out_of_order":0,"below_minimum":0,"minimized":0}},`
+      + `"grid":{"shown":[{"name":"terminal","frame":{"x":0,"y":0,"width":960,"height":540}},`
+      + `{"name":"mail","frame":{"x":960,"y":0,"width":960,"height":540}},`
+      + `{"name":"editor","frame":{"x":0,"y":540,"width":960,"height":540}},`
+      + `{"name":"notes","frame":{"x":960,"y":540,"width":960,"height":540}}],`
+      + `"minimized":[],`
+      + `"disturbance":{"percent":265,"moved_percent":57,"resized_percent":207,`
+      + `"pairs_out_of_order":0,"below_minimum":4,"minimized":0}}}]}`
+    expect run_command("--json", input: on_full_hd(windows))
+      == CommandResult { stdout: "{printed}\n" }
+  })
+}
+
+test "windows share in proportion, on either side of a stack that's held" with scenarios {
+  with_tool(() => {
+    windows = [
+      sized("browser", Rect(0, 0, 1280, 1080), 1, 1),
+      sized("chat", Rect(1280, 0, 640, 540), 600, 1),
+      sized("mail", Rect(1280, 540, 640, 540), 600, 1),
+      sized("notes", Rect(1920, 0, 640, 1080), 1, 1),
+      sized("editor", Rect(2560, 0, 1280, 1080), 960, 1),
+    ]
+    printed = """
+      Screen s, 1920x1080 at 0,0
+
+      window              splits              old grid
+      browser             240x1080 at 0,0     640x540 at 0,0
+      chat                600x540 at 240,0    640x540 at 640,0
+      mail                600x540 at 240,540  640x540 at 1280,0
+      notes               120x1080 at 840,0   960x540 at 0,540
+      editor              960x1080 at 960,0   960x540 at 960,540
+
+      disturbance         123%                193%
+        from moving       11%                 43%
+        from resizing     112%                150%
+      pairs out of order  0                   5
+      below minimum size  0                   0
+      minimized           0                   0
+
+      """
+    expect run_command("", input: on_full_hd(windows)) == CommandResult { stdout: printed }
+  })
+}
+
+test "the shares are worked out before --align moves the edges" with scenarios {
+  with_tool(() => {
+    windows = [
+      sized("terminal", Rect(0, 0, 960, 1080), 1, 1),
+      sized("browser", Rect(960, 0, 960, 1080), 760, 1),
+      sized("editor", Rect(1920, 0, 960, 1080), 960, 1),
+      sized("notes", Rect(2880, 0, 960, 1080), 1, 1),
+    ]
+    printed = """
+      Screen s, 1920x1080 at 0,0
+
+      window              splits              old grid
+      terminal            96x1080 at 0,0      960x540 at 0,0
+      browser             760x1080 at 96,0    960x540 at 960,0
+      editor              960x1080 at 856,0   960x540 at 0,540
+      notes               104x1080 at 1816,0  960x540 at 960,540
+
+      disturbance         240%                250%
+        from moving       10%                 50%
+        from resizing     230%                200%
+      pairs out of order  0                   3
+      below minimum size  0                   0
+      minimized           0                   0
+
+      """
+    expect run_command("--wrap --align 8", input: on_full_hd(windows))
+      == CommandResult { stdout: printed }
+  })
+}
