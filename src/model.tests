@@ -1,7 +1,7 @@
 // A slow model, written from the spec, which tries every split at every pixel. It shares no logic
 // with the search.
 import ./desktop { Window }
-import ./geometry { Rect }
+import ./geometry { Axis, Rect }
 import ./layout { Reason }
 
 data Region { rect: Rect, windows: List<Window> }
@@ -161,4 +161,64 @@ pub fn wrapped_reasons(area: Rect, windows: [Window], plainly_visible: [Bool]) -
   }
 
   reasons_for(area, windows, flags)
+}
+
+// Two coordinates, and the pixels that have to be between them.
+data Distance { from: Int, to: Int, least: Int }
+
+// Says whether the coordinates can move to keep every distance, while `start` and `end` stay.
+fn can_keep(distances: [Distance], start: Int, end: Int) -> Bool {
+  var moved = Map<Int, Int>()
+  loop {
+    var is_settled = true
+    for each in distances {
+      least = (moved.get(each.from) else start) + each.least
+      if least > end { return false }
+      if least <= (moved.get(each.to) else start) { continue }
+      moved[each.to] = least
+      is_settled = false
+    }
+
+    if is_settled { return true }
+  }
+}
+
+// Returns a window that could have two pixels more along an axis, at the cost only of others that
+// would still have more of their earlier length than it does. Edges at one coordinate move
+// together. An earlier length may be off by what scales to one pixel of the screen.
+pub fn shortchanged(
+  area: Rect,
+  windows: [Window],
+  rects: [Rect],
+  axis: Axis,
+  is_wrapped: Bool,
+) -> Size? {
+  low = try windows.map(each => Int(each.frame.start(axis))).min()
+  high = try windows.map(each => each.frame.end(axis)).max()
+  rounding = (high - low).ceil_div(area.length(axis))
+  var in_order = List<Distance>()
+  for i, a in windows {
+    for j, b in windows {
+      if axis is :across and not is_wrapped and a.was_left_of(b) {
+        in_order.push(Distance { from: rects[i].right(), to: rects[j].x, least: 0 })
+      }
+    }
+  }
+
+  for index, window in windows {
+    wanted = rects[index].length(axis) + 2
+    earlier = window.frame.length(axis) - rounding
+    if earlier <= 0 { continue }
+    lengths = List.filled_by(windows.size, at => {
+      (other, rect) = (windows[at], rects[at])
+      minimum = if axis is :across { other.min_width } else { other.min_height }
+      share = wanted * (other.frame.length(axis) + rounding) / earlier + 2
+      least = if at == index { wanted } else { min(max(minimum, share), rect.length(axis)) }
+      Distance { from: rect.start(axis), to: rect.end(axis), least }
+    })
+
+    if can_keep(lengths + in_order, area.start(axis), area.end(axis)) { return index }
+  }
+
+  none
 }

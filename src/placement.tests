@@ -1,4 +1,7 @@
-import ./samples { scene_of, window }
+import random
+import ./model
+import ./samples { random_tiles, scene_of, window }
+import ./sketch
 
 const screen = Rect(0, 0, 100, 100)
 
@@ -67,4 +70,37 @@ test "reading order goes by the splits, even where a pane would be wholly left o
   rows = Tree.split(:down, row(1, 2), row(0, 3))
   expect place(scene_of(screen, windows), rows) is not none
   expect place(scene_of(screen, windows, is_wrapped: true), rows) is none
+}
+
+type PaneCount = Int where 2 <= it <= 16
+
+test "in any tree, no pane is short of room that panes with a larger share could spare" (
+  count: PaneCount,
+  seed: u64,
+  is_wrapped: Bool,
+) {
+  var rng = random.new(seed)
+  area = Rect(-700, 30, 1920, 1050)
+
+  // The frames overlap or stand apart, and about half need much of the room that's there for them.
+  windows = random_tiles(area, count, edit rng).map(tile => {
+    frame =
+      Rect(3 * tile.x, tile.y, tile.width * rng.between(1, 4), tile.height * rng.between(1, 2))
+    min_width = max(tile.width * rng.between(-100, 100) / 100, 1)
+    window(frame, min_width, max(tile.height * rng.between(-100, 100) / 100, 1))
+  })
+
+  scene = scene_of(area, windows, is_wrapped)
+  members = scene.members().map(index => windows[index])
+  var tree = sketch.traced(scene)
+  for _ in 0..100 {
+    var varied = copy tree
+    varied.vary(edit rng)
+    rects = place(scene, varied) else continue
+    for axis in Axis.all {
+      expect model.shortchanged(area, members, rects, axis, is_wrapped) is none
+    }
+
+    tree = varied
+  }
 }
