@@ -56,6 +56,10 @@ Some window managers count an invisible border in each frame, so that snapped wi
 
 **A wider overlap means no order,** so those two windows may be swapped or stacked, and the output doesn't count it. Frames that share columns but no pixel don't slightly overlap. The choice of screen and the percentages of disturbance use the frames as given.
 
+## Sharing a row
+
+The windows of a row share its width in proportion to their earlier widths, to within rounding. Where minimum sizes or the order hold some of them, the others share the rest in that way, wherever they stand. So if four equal windows come to 1920 columns, and two of them need 960 and 600, the other two get 180 each. The same goes for heights in a column, for rows and columns inside others, and with `--wrap`.
+
 ## Wrapping
 
 Windows that stood in a row have to stay columns, so some may be minimized that there's room for. `--wrap` wraps them into rows first. `tmp/main examples/wrapped.json` shows only the editor, but with `--wrap` it prints:
@@ -148,6 +152,7 @@ The proofs stop at each screen's entry for the JSON. Gathering those entries and
 **Only tested:**
 - That windows are minimized only when they have to be, and so that `no_room` is true. That takes in the exhaustive search, the quick sum, and trying later windows to fill holes. The windows and their reasons are compared with a search of every pixel, for up to six loose windows, for up to eight that crowd each other across two screens, and for full screens of up to nine with one too many. Larger sets are known to fit: 10 and 20 with their rows scrambled, tiled screens of up to 40 with two too many, and old grids of up to 40.
 - That up to three windows of lower rank don't displace any on a tight screen of up to 22 that were all shown. The claims alone would allow `not_found` for any window but the first.
+- That rows and columns are shared in proportion. In drawn splits of up to 16 windows, wrapped or not, no way of moving the edges gives a window two more pixels at the cost of those with larger shares.
 - That the disturbance is low. Four windows are compared with every possible tree, and a screen whose frames are already its nested splits stays as it is.
 - That a wrapped layout's splits are in reading order, that `--wrap` gains just the windows that it should, and so that its `no_room` is true. Up to seven windows are compared with a search of every pixel. Larger sets are known to fit: up to 14 with no pixel to spare, and plain rows of up to 429. The disturbance of five wrapped windows is compared with every possible tree.
 - That `--align` moves every edge to its nearest multiple where no window would be too small, that it only holds one back for a minimum size or the order, and that the border stays. The claims alone would allow it to move nothing. Up to five edges are compared with every possible move.

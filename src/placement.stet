@@ -3,27 +3,28 @@
 import ./geometry { Axis, Rect, Step }
 import ./layout { Tiling }
 import ./scene { Scene }
+import ./sharing
 import ./snap
 import ./spacing { Line, Spacing, end_line, start_line }
 import ./tree { Tree }
 
-// The length that a part of the tree needs, and the length that it had earlier.
-data Demand { least: Int, earlier: Int }
-
-// A split, at `line`, of what lies between two other lines.
-data Cut { line: Line, start: Line, end: Line, first: Demand, second: Demand }
+// A split, at `line`, of what lies between two other lines. `first` and `second` are the lengths
+// that its parts had earlier.
+data Cut { line: Line, start: Line, end: Line, first: Int, second: Int }
 
 fn Cut.wish(self, start: Int, end: Int) -> Int {
-  share = (end - start).mul_div(@first.earlier, @first.earlier + @second.earlier, :half_even)
+  share = (end - start).mul_div(@first, @first + @second, :half_even)
     else panic("an earlier length is never 0")
-  max(min(start + share, end - @second.least), start + @first.least)
+  start + share
 }
 
 // A tree as seen along one axis. `edges` has each pane's two lines.
 type Outline { axis: Axis, spacing: Spacing, cuts: List<Cut>, edges: List<(Line, Line)> }
 
 // A wrapped scene's order is kept by the tree itself, wherever its splits go.
-fn needs_fences(scene: Scene, axis: Axis) -> Bool { axis is :across and not scene.is_wrapped }
+fn needs_fences(scene: Scene, axis: Axis) -> Bool {
+  axis is :across and not scene.is_wrapped and scene.has_order
+}
 
 fn Outline.new(scene: Scene, tree: Tree, axis: Axis) -> Outline {
   var outline = Outline {
@@ -37,39 +38,57 @@ fn Outline.new(scene: Scene, tree: Tree, axis: Axis) -> Outline {
   outline
 }
 
-fn Outline.add(edit self, scene: Scene, tree: Tree, start: Line, end: Line) -> Demand {
+// Returns the length that the tree had earlier.
+fn Outline.add(edit self, scene: Scene, tree: Tree, start: Line, end: Line) -> Int {
   match tree {
     :leaf(index) => {
       pane = scene.panes[index]
       @edges[index] = (start, end)
-      @spacing.keep_apart(start, end, pane.minimum(@axis))
+      @spacing.keep_apart(start, end, pane.minimum(@axis), pane.frame.length(@axis))
       if needs_fences(scene, @axis) { @spacing.keep_in_order(scene, index, start, end) }
-      Demand { least: pane.minimum(@axis), earlier: max(pane.earlier.length(@axis), 1) }
+      max(pane.earlier.length(@axis), 1)
     }
     :split(axis, first_tree, second_tree) if axis == @axis => {
       line = @spacing.add_line()
       first = @add(scene, first_tree, start, line)
       second = @add(scene, second_tree, line, end)
       @cuts.push(Cut { line, start, end, first, second })
-      Demand { least: first.least + second.least, earlier: first.earlier + second.earlier }
+      first + second
     }
     :split(_, first_tree, second_tree) => {
       first = @add(scene, first_tree, start, end)
       second = @add(scene, second_tree, start, end)
-      Demand { least: max(first.least, second.least), earlier: max(first.earlier, second.earlier) }
+      max(first, second)
     }
   }
 }
 
+// Returns the furthest that each line can be from the start, or none if they don't fit.
+fn Outline.latest(self, area: Rect) -> List<Int>? { @spacing.latest(area.length(@axis)) }
+
+// Where the lines would be if there were no minimum sizes and no order.
+fn Outline.in_proportion(self, length: Int) -> List<Int> {
+  var wishes = List.filled(@spacing.line_count, 0)
+  wishes[end_line] = length
+
+  // A cut was added after the cuts inside it, so this goes from the outside in.
+  for cut in reverse @cuts {
+    wishes[cut.line] = cut.wish(wishes[cut.start], wishes[cut.end])
+  }
+
+  wishes
+}
+
 // Returns each pane's start and length.
-fn Outline.spans(self, area: Rect) -> List<(Int, Int)>? {
+fn Outline.spans(self, area: Rect, latest: [Int]) -> List<(Int, Int)> {
   length = area.length(@axis)
-  positions = try @spacing.solve(length, wishes => {
-    // A cut was added after the cuts inside it, so this goes from the outside in.
-    for cut in reverse @cuts {
-      wishes[cut.line] = cut.wish(wishes[cut.start], wishes[cut.end])
-    }
-  })
+  wishes = @in_proportion(length)
+  var positions = @spacing.nearest(copy wishes, latest)
+
+  // Once a line has to make way, the panes beside it mustn't be the only ones to pay for that.
+  if @cuts.any(cut => positions[cut.line] != wishes[cut.line]) {
+    positions = @spacing.nearest(sharing.wishes(@spacing, length), latest)
+  }
 
   @edges.map(((start, end)) => {
     (area.start(@axis) + positions[start], positions[end] - positions[start])
@@ -82,11 +101,12 @@ fn Outline.aligned_spans(self, area: Rect, rects: [Rect], step: Step) -> List<(I
   origin = area.start(@axis)
 
   // No pane's line moves here, but the fences get their positions.
-  offsets = @spacing.solve(area.length(@axis), wishes => {
-    for pane, (start, _) in @edges { wishes[start] = rects[pane].start(@axis) - origin }
-  }) else panic("the rectangles keep every gap")
+  var wishes = List.filled(@spacing.line_count, 0)
+  wishes[end_line] = area.length(@axis)
+  for pane, (start, _) in @edges { wishes[start] = rects[pane].start(@axis) - origin }
+  latest = @latest(area) else panic("the rectangles keep every gap")
 
-  earlier = offsets.map(offset => origin + offset)
+  earlier = @spacing.nearest(wishes, latest).map(offset => origin + offset)
   positions = snap.to_multiples(@spacing.gaps, earlier, @cuts.map(cut => cut.line), step)
   @edges.map(((start, end)) => (positions[start], positions[end] - positions[start]))
 }
@@ -119,9 +139,18 @@ fn breaks_reading_order(scene: Scene, tree: Tree) -> Bool {
 // Returns each pane's rectangle, or none if no positions keep the minimum sizes and the order.
 pub fn place(scene: Scene, tree: Tree) -> List<Rect>? {
   if breaks_reading_order(scene, tree) { return none }
-  rows = try Outline(scene, tree, :down).spans(scene.area)
-  columns = try Outline(scene, tree, :across).spans(scene.area)
-  rects_from(columns, rows)
+  down = Outline(scene, tree, :down)
+  lowest = try down.latest(scene.area)
+  across = Outline(scene, tree, :across)
+  rightmost = try across.latest(scene.area)
+  rects_from(across.spans(scene.area, rightmost), down.spans(scene.area, lowest))
+}
+
+// Says whether `place` would succeed, with less work.
+pub fn fits(scene: Scene, tree: Tree) -> Bool {
+  not breaks_reading_order(scene, tree)
+    and Outline(scene, tree, :down).latest(scene.area) is not none
+    and Outline(scene, tree, :across).latest(scene.area) is not none
 }
 
 // Returns the least length that the tree needs along an axis, or none if it can't keep the order.

@@ -72,6 +72,30 @@ test "reading order goes by the splits, even where a pane would be wholly left o
   expect place(scene_of(screen, windows, is_wrapped: true), rows) is none
 }
 
+test "the order holds a pane in one row, and the others of its row share the rest" {
+  // Pane 0 was left of pane 2, so pane 1 has to be as wide as it is.
+  scene = scene_of(screen, [
+    window(Rect(0, 50, 20, 50), 70),
+    window(Rect(0, 0, 40, 50)),
+    window(Rect(40, 0, 40, 50)),
+    window(Rect(80, 0, 20, 50)),
+    window(Rect(20, 50, 80, 50)),
+  ])
+  rows = Tree.split(:down, :split(:across, :leaf(1), row(2, 3)), row(0, 4))
+  expect place(scene, rows).map(rects => rects.map(rect => Int(rect.width))) == [70, 70, 20, 10, 30]
+}
+
+test "panes share by their own widths, however far apart their frames were" {
+  // Scaled to the screen, the last two are 1 and 0 pixels wide.
+  scene = scene_of(screen, [
+    window(Rect(0, 0, 30, 9), 40),
+    window(Rect(9000, 0, 50, 9)),
+    window(Rect(9975, 0, 25, 9)),
+  ])
+  rects = place(scene, :split(:across, row(0, 1), :leaf(2)))
+  expect rects.map(all => all.map(rect => Int(rect.width))) == [40, 40, 20]
+}
+
 type PaneCount = Int where 2 <= it <= 16
 
 test "in any tree, no pane is short of room that panes with a larger share could spare" (
@@ -96,6 +120,7 @@ test "in any tree, no pane is short of room that panes with a larger share could
   for _ in 0..100 {
     var varied = copy tree
     varied.vary(edit rng)
+    expect fits(scene, varied) == (place(scene, varied) is not none)
     rects = place(scene, varied) else continue
     for axis in Axis.all {
       expect model.shortchanged(area, members, rects, axis, is_wrapped) is none

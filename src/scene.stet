@@ -7,6 +7,7 @@ pub data Pane {
   window: Size,  // Its index among all of the screen's windows.
   min_width: Pixels,
   min_height: Pixels,
+  frame: Rect,       // Its frame, as given.
   earlier: Rect,     // Its frame, scaled to the screen.
   left_count: Size,  // The panes that were left of it are the scene's first `left_count`.
 }
@@ -23,6 +24,7 @@ pub type Scene {
   // In a wrapped scene, a pane that was left of another has to be on the left or the upper side of
   // the split that parts them. Otherwise it has to be wholly left of it.
   pub readonly is_wrapped: Bool,
+  pub readonly has_order: Bool,  // Whether any pane was left of another.
 }
 
 // `chosen` has indexes into `windows`.
@@ -36,11 +38,12 @@ pub fn Scene.new(area: Rect, windows: [Window], chosen: [Size], is_wrapped: Bool
     window: order[at],
     min_width: members[at].min_width,
     min_height: members[at].min_height,
+    frame: members[at].frame,
     earlier: scaled[at],
     left_count: members.partition_point(other => other.was_left_of(members[at])),
   })
 
-  Scene { area, panes, is_wrapped }
+  Scene { area, panes, is_wrapped, has_order: panes.any(pane => pane.left_count > 0) }
 }
 
 // Returns the panes' indexes among all of the screen's windows.

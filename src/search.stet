@@ -19,11 +19,11 @@ pub const steps_per_pane = 100
 
 pub fn guess_fit(scene: Scene) -> Tree? {
   traced = sketch.traced(scene)
-  if placement.place(scene, traced) is not none { return traced }
+  if placement.fits(scene, traced) { return traced }
   packed = sketch.packed(scene)
-  if placement.place(scene, packed) is not none { return packed }
+  if placement.fits(scene, packed) { return packed }
   grid = sketch.grid(scene)
-  if placement.place(scene, grid) is not none { grid } else { none }
+  if placement.fits(scene, grid) { grid } else { none }
 }
 
 // Tries the cheap ways first. `grown` is a tree that keeps the order, and may nearly fit.
@@ -34,7 +34,7 @@ fn find_fit(scene: Scene, grown: Tree?, edit effort: Effort) -> Outcome {
 
   if scene.is_plainly_overfull() { return :impossible }
   if guess_fit(scene) is some(tree) { return :found(tree) }
-  if grown is some(tree) and placement.place(scene, tree) is not none { return :found(tree) }
+  if grown is some(tree) and placement.fits(scene, tree) { return :found(tree) }
 
   outcome = effort.lend_half(loan => exhaustive.find_fit(scene, edit loan))
   if outcome is not :gave_up { return outcome }

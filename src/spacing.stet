@@ -11,9 +11,10 @@ pub type Line = Size
 pub const start_line = 0
 pub const end_line = 1
 
-pub data Gap { before: Line, after: Line, pixels: Int }
+// `earlier` is the length of the frame of the pane that fills the gap, or 0 if no pane does.
+pub data Gap { before: Line, after: Line, pixels: Int, earlier: Int = 0 }
 
-pub type Spacing { line_count: Size = 2, pub readonly gaps: List<Gap> = [] }
+pub type Spacing { pub readonly line_count: Size = 2, pub readonly gaps: List<Gap> = [] }
 
 pub fn Spacing.new() -> Spacing { Spacing {} }
 
@@ -33,8 +34,8 @@ pub fn Spacing.add_line(edit self) -> Line {
   @line_count - 1
 }
 
-pub fn Spacing.keep_apart(edit self, before: Line, after: Line, pixels: Int) {
-  @gaps.push(Gap { before, after, pixels })
+pub fn Spacing.keep_apart(edit self, before: Line, after: Line, pixels: Int, earlier: Int = 0) {
+  @gaps.push(Gap { before, after, pixels, earlier })
 }
 
 // `left` and `right` are the pane's edges. This needs a Spacing with fences.
@@ -64,13 +65,9 @@ pub fn Spacing.latest(self, length: Int) -> List<Int>? {
   none
 }
 
-// Returns positions that keep every gap, or none if there are none. `wish` sets the positions that
-// it would like, and a line only moves from there if the others need it to.
-pub fn Spacing.solve(self, length: Int, wish: fn(edit [Int])) -> List<Int>? {
-  latest = try @latest(length)
-  var positions = List.filled(@line_count, 0)
-  positions[end_line] = length
-  wish(edit positions)
+// Returns positions that keep every gap. A line only moves from the position that it's given if the
+// others need it to. `latest` is what the method of that name returned.
+pub fn Spacing.nearest(self, take positions: List<Int>, latest: [Int]) -> List<Int> {
   for line, limit in latest { positions[line] = min(positions[line], limit) }
 
   // `latest` keeps every gap, so no line is ever pushed beyond it, and this ends.

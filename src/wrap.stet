@@ -19,7 +19,7 @@ const drawing_steps = 25_000_000
 fn guess_fit(scene: Scene, plain: Layout) -> Tree? {
   if search.guess_fit(scene) is some(tree) { return tree }
   rows = sketch.plain_rows(scene, plain.windows)
-  if placement.place(scene, rows) is not none { rows } else { none }
+  if placement.fits(scene, rows) { rows } else { none }
 }
 
 // Gains as many of the top ranks at once as a guess will hold. It tries them all first, whatever
@@ -64,7 +64,7 @@ fn fit_window(
     none
   }
 
-  if grown is some(tree) and placement.place(scene, tree) is not none { return :found(tree) }
+  if grown is some(tree) and placement.fits(scene, tree) { return :found(tree) }
   if guess_fit(scene, plain) is some(tree) { return :found(tree) }
 
   outcome = wrapped_fit.find(scene, edit allowance.searching)
