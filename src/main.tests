@@ -848,3 +848,55 @@ test "the shares are worked out before --align moves the edges" with scenarios {
       == CommandResult { stdout: printed }
   })
 }
+
+test "the splits take the old grid's rectangles where those disturb less" with scenarios {
+  with_tool(() => {
+    windows = [
+      sized("chat", Rect(0, 0, 960, 540), 1, 1),
+      sized("mail", Rect(320, 0, 960, 540), 1, 1),
+      sized("editor", Rect(0, 0, 1920, 1080), 1, 1),
+    ]
+    printed = """
+      Screen s, 1920x1080 at 0,0
+
+      window              splits             old grid
+      chat                960x540 at 0,0     960x540 at 0,0
+      mail                960x540 at 960,0   960x540 at 960,0
+      editor              1920x540 at 0,540  1920x540 at 0,540
+
+      disturbance         53%                53%
+        from moving       19%                19%
+        from resizing     33%                33%
+      pairs out of order  0                  0
+      below minimum size  0                  0
+      minimized           0                  0
+
+      """
+    expect run_command("", input: on_full_hd(windows)) == CommandResult { stdout: printed }
+  })
+}
+
+test "the old grid's rectangles are taken with --wrap too" with scenarios {
+  with_tool(() => {
+    windows = [
+      sized("chat", Rect(0, 270, 960, 540), 1, 1),
+      sized("mail", Rect(960, 180, 960, 540), 1, 1),
+      sized("editor", Rect(0, 0, 1920, 1080), 1, 1),
+    ]
+    printed = `{"screens":[{"name":"s","usable":{"x":0,"y":0,"width":1920,"height":1080},`
+      + `"splits":{"shown":[{"name":"chat","frame":{"x":0,"y":0,"width":960,"height":540}},`
+      + `{"name":"mail","frame":{"x":960,"y":0,"width":960,"height":540}},`
+      + `{"name":"editor","frame":{"x":0,"y":540,"width":1920,"height":540}}],`
+      + `"minimized":[],"wrapped_for":[],`
+      + `"disturbance":{"percent":56,"moved_percent":22,"resized_percent":33,`
+      + `"pairs_out_of_order":0,"below_minimum":0,"minimized":0}},`
+      + `"grid":{"shown":[{"name":"chat","frame":{"x":0,"y":0,"width":960,"height":540}},`
+      + `{"name":"mail","frame":{"x":960,"y":0,"width":960,"height":540}},`
+      + `{"name":"editor","frame":{"x":0,"y":540,"width":1920,"height":540}}],`
+      + `"minimized":[],`
+      + `"disturbance":{"percent":56,"moved_percent":22,"resized_percent":33,`
+      + `"pairs_out_of_order":0,"below_minimum":0,"minimized":0}}}]}`
+    expect run_command("--json --wrap", input: on_full_hd(windows))
+      == CommandResult { stdout: "{printed}\n" }
+  })
+}

@@ -152,3 +152,11 @@ test "the largest windows wrap on the largest screen without overflow" {
   expect plans[0].splits.gained == [1, 2]
   expect plans[0].splits.places[3..].all(place => place is :minimized(:no_room))
 }
+
+test "a heap of a thousand windows is disturbed no more than by the old grid" {
+  windows =
+    List.filled_by(1000, at => Window { name: "{at}", frame: Rect(0, 0, 300 + at, 300 + at) })
+  screen = Screen { name: "s", usable: Rect(0, 0, 1920, 1050) }
+  plan = for_desktop(Desktop { screens: [screen], windows })[0]
+  expect plan.splits_disturbance().percent <= plan.grid_disturbance().percent
+}
