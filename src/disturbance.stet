@@ -71,6 +71,23 @@ fn average_percent(sum: F64, count: Size) -> Int {
   (100.0 * sum / F64(count)).round().to_int() else panic("lengths have 32 bits, so ratios fit")
 }
 
+// How much the windows moved in all, and how much they were resized.
+fn sums(area: Rect, shown: [Window], rects: [Rect]) -> (F64, F64) {
+  var moves = 0.0, resizes = 0.0
+  for i, earlier in scaled_frames(shown, area) {
+    moves += moved(earlier, rects[i], area)
+    resizes += resized(earlier, rects[i])
+  }
+
+  (moves, resizes)
+}
+
+// The disturbance of a layout that shows every window, before it's averaged and rounded.
+pub fn total(area: Rect, windows: [Window], rects: [Rect]) -> F64 {
+  (moves, resizes) = sums(area, windows, rects)
+  moves + resizes
+}
+
 pub fn measure(area: Rect, windows: [Window], places: [Place]) -> Disturbance {
   require places.size == windows.size
 
@@ -81,18 +98,15 @@ pub fn measure(area: Rect, windows: [Window], places: [Place]) -> Disturbance {
     rects.push(rect)
   }
 
-  var moves = 0.0, resizes = 0.0, pairs_out_of_order = 0, below_minimum = 0
-  for i, earlier in scaled_frames(shown, area) {
-    moves += moved(earlier, rects[i], area)
-    resizes += resized(earlier, rects[i])
-    if not shown[i].fits_in(rects[i]) { below_minimum += 1 }
+  var pairs_out_of_order = 0, below_minimum = 0
+  for i, window in shown {
+    if not window.fits_in(rects[i]) { below_minimum += 1 }
     for j, other in shown {
-      if shown[i].was_left_of(other) and not rects[i].is_left_of(rects[j]) {
-        pairs_out_of_order += 1
-      }
+      if window.was_left_of(other) and not rects[i].is_left_of(rects[j]) { pairs_out_of_order += 1 }
     }
   }
 
+  (moves, resizes) = sums(area, shown, rects)
   Disturbance {
     percent: average_percent(moves + resizes, shown.size),
     moved_percent: average_percent(moves, shown.size),

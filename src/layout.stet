@@ -112,6 +112,11 @@ pub type Layout {
     }
   }
 
+// The rectangles of the windows that are shown, in the order of the input.
+pub fn Layout.rects(self) -> List<Rect> {
+  @places.filter_map(place => if place is :shown(rect) { some(rect) } else { none })
+}
+
 // Gives each of the tiling's windows its part of the area.
 fn Tiling.show(self, area: Rect, edit places: List<Place>) {
   claim places.size == (old places).size

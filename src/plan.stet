@@ -7,6 +7,7 @@ import ./disturbance { Disturbance }
 import ./geometry { Rect, Step }
 import ./layout { Layout, Place, only_aligns, only_shows_more }
 import ./legacy { Assignment, Legacy, WindowRecord }
+import ./old_grid
 import ./order
 import ./search
 import ./wrap
@@ -104,6 +105,11 @@ pub fn for_desktop(desktop: Desktop, may_wrap: Bool = false, step: Step = 1) -> 
         if may_wrap { only_shows_more(plain, plan.splits) } else { plan.splits == plain }
       }
     }
+  }
+
+  // Nor does it then disturb more than an old grid that keeps the minimum sizes and the order.
+  claim if step == 1 {
+    every plan in result { old_grid.is_no_worse(plan.splits, plan.grid) }
   }
 
   // Aligning only moves the edges of such a layout.

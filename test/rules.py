@@ -92,8 +92,8 @@ def equal_grid(area, count):
             yield rect(area["x"] + left, area["y"] + top, right - left, bottom - top)
 
 
-def check_disturbance(area, shown, reported):
-    """Works out README.md's measure. A reported percent is the nearest whole one."""
+def moved_and_resized(area, shown):
+    """Works out README.md's measure, summed over the windows."""
     moved = resized = 0
     for at, size in AXES if shown else []:
         low = min(window["frame"][at] for window, _ in shown)
@@ -104,7 +104,12 @@ def check_disturbance(area, shown, reported):
             moved += abs(area[at] + (start + end) / 2 - frame[at] - frame[size] / 2) / area[size]
             shorter, longer = sorted([max(end - start, 1), max(frame[size], 1)])
             resized += longer / shorter - 1
+    return moved, resized
 
+
+def check_disturbance(area, shown, reported):
+    """A reported percent is the nearest whole one."""
+    moved, resized = moved_and_resized(area, shown)
     sums = {"percent": moved + resized, "moved_percent": moved, "resized_percent": resized}
     for field, total in sums.items():
         assert abs(reported[field] - 100 * total / max(len(shown), 1)) < 0.500001, field
@@ -241,6 +246,17 @@ def check_screen(screen, report, windows):
     check_disturbance(area, cells, grid["disturbance"])
 
 
+def check_against_grid(report, windows):
+    """For a layout that isn't aligned. The margin is for sums that are added up in another order."""
+    if any(report["grid"]["disturbance"][count] for count in ("pairs_out_of_order", "below_minimum")):
+        return
+    splits, grid = ([(windows[each["name"]], each["frame"]) for each in report[layout]["shown"]]
+                    for layout in ("splits", "grid"))
+    assert len(splits) == len(grid)
+    ours, theirs = (sum(moved_and_resized(report["usable"], shown)) for shown in (splits, grid))
+    assert ours <= theirs + 1e-9, "the old grid disturbs less"
+
+
 def table_rows(report):
     """Yields the cells of each line that the table should have for one screen of the JSON."""
     text = "{width}x{height} at {x},{y}".format_map
@@ -300,6 +316,8 @@ def check(screens, windows):
         own = {each["name"]: each for each in windows if home(each, screens) is screen}
         for report in [before, after, *moved]:
             check_screen(screen, report, own)
+        for report in [before, after]:
+            check_against_grid(report, own)
         check_gains(before["splits"], after["splits"], own)
         check_gains(moved[0]["splits"], moved[1]["splits"], own)
         check_aligned(before, moved[0], own, step)
@@ -328,6 +346,19 @@ def check_snapped(seed, screens):
     rng.shuffle(windows)
     check(screens, windows)
 
+
+def check_heap(count):
+    """No window was left of another, and none has a minimum, so the old grid breaks no rule."""
+    print(f"a heap of {count} windows", flush=True)
+    rng = random.Random(count)
+    check(SCREENS[:1], [
+        {**random_window(rng, number, 1),
+         "frame": rect(rng.randint(0, 200), 0, rng.randint(300, 1300), rng.randint(300, 700))}
+        for number in range(count)])
+
+
+for count in [2, 3, 4, 5, 7, 12, 30, 100, 1000]:
+    check_heap(count)
 
 for seed in range(300, 324):
     check_snapped(seed, SCREENS[: 1 + seed % 3])
