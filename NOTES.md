@@ -17,13 +17,14 @@ None.
 11. `--align` never changes which windows are shown, which screen they're on, why one is minimized, or which were gained by wrapping. Rules 1 to 10 hold with it too.
 12. Without `--align`, or with `--align 1`, no edge is moved.
 13. Before aligning, no window is squeezed to a sliver while others in its row or column could spare it room.
+14. Before aligning, the splits never disturb more than an old grid that keeps the minimum sizes and the order. This outranks sharing in proportion.
 
 ## Other rules
 - Without `--wrap`, "left of" doesn't allow stacking. Six windows in a row stay six columns, and some are minimized if their minimum widths don't fit, even where two rows of three would hold them.
 - A small window of low priority goes when one of higher priority has no room. The exception is a window that's too large for its screen even alone. It's minimized whatever its priority, and takes no others with it.
 - The search stops after a fixed allowance of work, and has to say `not_found` when it gives up. The lower priorities then go too, though a fit may exist. From 16 windows, a fit that needs new rows and has no pixel to spare is missed more often than not. With 14, one is missed now and then.
 - Rows and columns are those of the splits. A stack inside a row is as wide as its neediest row asks for, so a window in it can get more than its share. So can one that the order stretches. Windows that only line up by chance don't share.
-- Disturbance is measured as README.md says.
+- Disturbance is measured as README.md says. In a tie with the old grid, the search's layout stays.
 - Whether two frames slightly overlap goes by their widths as given, even if one of them counts as ending earlier because of a third.
 - An overlap at only a corner counts as a slight overlap, though it can cost a window on a screen with no room to spare.
 - To fit means to fit in nested splits. Five windows that only fit as a pinwheel don't.

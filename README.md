@@ -113,7 +113,7 @@ With `--json`, each of `screens` has its `name` and `usable`, and two layouts, `
 
 With `--wrap`, `no_room` means that no wrapped layout holds the window with those kept before it. It's `not_found` if that search gave up, or if it was `not_found` without the option. `outranked` goes by the windows that are still minimized.
 
-**Disturbance** compares the windows that a layout shows with those same windows' earlier arrangement, scaled to fill the screen. 0% is an exact copy. Moving is how far a window's center went, as a part of the screen's width and height. Resizing is 100% for each side that was doubled or halved. Both are averaged over the windows shown, so read them beside the counts below them. The grid can score lower, since it's free to break the order and the minimum sizes. On a screen of two dozen windows or more, it can be a little lower even when it keeps them.
+**Disturbance** compares the windows that a layout shows with those same windows' earlier arrangement, scaled to fill the screen. 0% is an exact copy. Moving is how far a window's center went, as a part of the screen's width and height. Resizing is 100% for each side that was doubled or halved. Both are averaged over the windows shown, so read them beside the counts below them. The grid can only score lower by breaking the order or a minimum size, or once `--align` has moved the splits' edges. If it keeps both and beats what the search found, compared before rounding, the splits take its rectangles, though those aren't shared in proportion.
 
 ## How far it searches
 
@@ -134,12 +134,13 @@ Annealing then picks among the splits that fit, so the result isn't always the l
 - `too_large` is given to just the windows that are too large for their screen. `outranked` is given to just the others that have a lower priority than one that's `no_room` or `not_found`.
 - A window only gets `no_room` if, when its turn came, a quick sum of the minimum sizes or a finished search ruled it out, and never on a guess. That those two answer rightly is only tested. If another window is `not_found`, there may still be a layout that holds them all.
 - The same goes for `no_room` with `--wrap`, and a window that was `not_found` without the option never gets it.
+- If the old grid keeps every minimum size and the order, the splits show every window, and without `--align` they disturb no more than it does, before rounding. The measure itself is only tested.
 - Aligning with N = 1 leaves a layout as it is.
 - Which window was left of which is worked out just as defined above, and two windows are never each left of the other. A window with no slight overlap counts as it was given. That the search asks for no more order than this is only tested.
 - Input that's accepted has a screen, no two screens or two windows with one name, and no screens that overlap.
 - No layout is printed if the input has a parked frame.
 
-The proofs stop at each screen's entry for the JSON. Gathering those entries and printing them is only tested, and so is the table. They also stop at the C module, where each call is only checked for giving every window an attached screen. They don't show that the program finishes without a panic.
+The proofs stop at each screen's entry for the JSON. Gathering those entries and printing them is only tested, and so is the table. They also stop at the C module, where each call is only checked for giving every window an attached screen, and a grid that the splits take is checked for covering its screen. They don't show that the program finishes without a panic.
 
 **Checked on every run,** with a proof that the check is sound and can't be skipped. If the search or the aligning ever broke one of these, the program would panic and print no layout.
 - No visible window is below its minimum size.

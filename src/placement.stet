@@ -176,8 +176,13 @@ fn tiling_from(scene: Scene, tree: Tree, rects: [Rect]) -> (Tiling, Int, Int) {
   }
 }
 
+// `rects` has each pane's rectangle, in splits of this tree.
+pub fn tiling_at(scene: Scene, tree: Tree, rects: [Rect]) -> Tiling {
+  tiling_from(scene, tree, rects).0
+}
+
 pub fn tiling(scene: Scene, tree: Tree) -> Tiling? {
-  tiling_from(scene, tree, try place(scene, tree)).0
+  tiling_at(scene, tree, try place(scene, tree))
 }
 
 // `rects` has each pane's rectangle, in splits of this tree that keep the minimum sizes and the
@@ -185,5 +190,5 @@ pub fn tiling(scene: Scene, tree: Tree) -> Tiling? {
 pub fn aligned_tiling(scene: Scene, tree: Tree, rects: [Rect], step: Step) -> Tiling {
   rows = Outline(scene, tree, :down).aligned_spans(scene.area, rects, step)
   columns = Outline(scene, tree, :across).aligned_spans(scene.area, rects, step)
-  tiling_from(scene, tree, rects_from(columns, rows)).0
+  tiling_at(scene, tree, rects_from(columns, rows))
 }

@@ -97,11 +97,14 @@ pub fn for_desktop(desktop: Desktop, may_wrap: Bool = false, step: Step = 1) -> 
   // wrapping, it may be wholly above it instead.
   claim every plan in result { keeps_order(plan.splits, desktop.windows, may_wrap) }
 
+  // A screen's plain layout is the search's, unless the old grid beats that.
+  claim before old_grid.unless_beaten(found, _) { search.arrange(_, _, _) returned found }
+
   // Unless it's aligned, each screen has its plain layout, or with wrapping, one that only differs
   // to show more.
   claim if step == 1 {
     every plan in result {
-      any search.arrange(_, _, _) returned plain {
+      any old_grid.unless_beaten(_, _) returned plain {
         if may_wrap { only_shows_more(plain, plan.splits) } else { plan.splits == plain }
       }
     }
@@ -114,7 +117,7 @@ pub fn for_desktop(desktop: Desktop, may_wrap: Bool = false, step: Step = 1) -> 
 
   // Aligning only moves the edges of such a layout.
   claim every plan in result {
-    any search.arrange(_, _, _) returned plain {
+    any old_grid.unless_beaten(_, _) returned plain {
       if may_wrap {
         any wrap.show_more(_, _) returned wrapped {
           only_shows_more(plain, wrapped) and only_aligns(wrapped, plan.splits, step)
@@ -134,6 +137,7 @@ pub fn for_desktop(desktop: Desktop, may_wrap: Bool = false, step: Step = 1) -> 
   var plans = List<ScreenPlan>()
   for screen_index, screen in desktop.screens {
     invariant every plan in plans { keeps_order(plan.splits, desktop.windows, may_wrap) }
+    invariant step > 1 or every plan in plans { old_grid.is_no_worse(plan.splits, plan.grid) }
 
     var windows = List<Window>(), grid = List<Rect>()
     for index, assignment in assignments {
@@ -146,8 +150,13 @@ pub fn for_desktop(desktop: Desktop, may_wrap: Bool = false, step: Step = 1) -> 
       grid.push(assignment.cell)
     }
 
-    plain = search.arrange(screen.usable, windows)
+    plain = old_grid.unless_beaten(search.arrange(screen.usable, windows), grid)
+    spec unwrapped = plain
     unaligned = if may_wrap { wrap.show_more(plain) } else { plain }
+    prove old_grid.is_no_worse(unaligned, grid) by {
+      if may_wrap { wrapping_is_no_worse(unwrapped, unaligned, grid) }
+    }
+
     splits = align.edges(unaligned, step)
     prove keeps_order(splits, desktop.windows, may_wrap) by {
       order_is_kept(splits, everyone, desktop.windows, may_wrap)

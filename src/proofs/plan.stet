@@ -73,3 +73,15 @@ proof fn order_is_kept(splits: Layout, counted: [Window], everyone: [Window], ma
 
   claim keeps_order(splits, everyone, may_wrap)
 }
+
+// Where every window is shown already, wrapping has none to gain, and so moves none.
+proof fn wrapping_is_no_worse(plain: Layout, wrapped: Layout, cells: [Rect]) {
+  require only_shows_more(plain, wrapped) and old_grid.is_no_worse(plain, cells)
+  claim old_grid.is_no_worse(wrapped, cells)
+
+  prove if wrapped.gained.first() is some(index) {
+    wrapped.gained.has(index) and plain.places[index] is :minimized(_)
+  }
+
+  prove if plain.places.all(place => place is :shown(_)) { wrapped.places == plain.places }
+}
