@@ -318,3 +318,31 @@ test "a search that gives up on a filler doesn't say that there's no room" {
   expect attempts.first() is some(:gave_up) and attempts.last() is some(:fits(_))
   expect not attempts.any(attempt => attempt is :no_room)
 }
+
+test "the ticket's window n is shown, since a's rectangle has room for both" {
+  set_time_limit(120s)
+
+  // Each is a frame's x and width, and the minimum size, from a to o.
+  windows = [
+    (4000, 1200, 500, 400),
+    (2200, 900, 400, 270),
+    (2500, 800, 300, 200),
+    (4300, 800, 100, 100),
+    (2700, 1100, 200, 100),
+    (4000, 1100, 640, 400),
+    (5000, 700, 360, 300),
+    (1000, 700, 400, 270),
+    (2900, 500, 360, 300),
+    (2300, 1300, 100, 100),
+    (100, 500, 200, 100),
+    (4400, 600, 360, 300),
+    (2700, 1000, 400, 270),
+    (3900, 800, 200, 100),
+    (2000, 1200, 360, 300),
+  ].map(
+    ((x, width, min_width, min_height)) => window(Rect(x, 0, width, 600), min_width, min_height)
+  )
+
+  expect minimized(Rect(0, 0, 1920, 1050), windows)
+    == [(11, :not_found), (12, :not_found), (14, :not_found)]
+}
