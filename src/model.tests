@@ -2,7 +2,7 @@
 // with the search.
 import ./desktop { Window }
 import ./geometry { Axis, Rect }
-import ./layout { Reason }
+import ./layout { Layout, Reason }
 
 data Region { rect: Rect, windows: List<Window> }
 
@@ -218,6 +218,50 @@ pub fn shortchanged(
     })
 
     if can_keep(lengths + in_order, area.start(axis), area.end(axis)) { return index }
+  }
+
+  none
+}
+
+data Tile { window: Window, rect: Rect }
+
+fn is_in_order(shown: [Tile]) -> Bool {
+  pairs_out_of_order(shown.map(each => each.window), shown.map(each => some(each.rect))) == 0
+}
+
+fn is_wrapped_layout(shown: [Tile]) -> Bool {
+  for axis in Axis.all {
+    for line in shown.map(each => each.rect.start(axis)) {
+      first = shown.filter(each => each.rect.end(axis) <= line)
+      second = shown.filter(each => each.rect.start(axis) >= line)
+      if first.is_empty() or first.size + second.size < shown.size { continue }
+      if first.any(a => second.any(b => ends_before(b.window.frame, a.window.frame))) { continue }
+      if is_wrapped_layout(first) and is_wrapped_layout(second) { return true }
+    }
+  }
+
+  shown.size == 1
+}
+
+// Returns a window that's `not_found`, though it fits by cutting a shown one in two at some pixel.
+// A layout that gained a window has to stay a wrapped one.
+pub fn needlessly_not_found(layout: Layout, may_wrap: Bool) -> Size? {
+  var shown = List<Tile>()
+  for index, place in layout.places {
+    if place is :shown(rect) { shown.push(Tile { window: layout.windows[index], rect }) }
+  }
+
+  for index, window in layout.windows {
+    if layout.places[index] is not :minimized(:not_found) { continue }
+    for at, host in shown {
+      for (part, rest) in halves(host.rect).flat_map(((a, b)) => [(a, b), (b, a)]) {
+        if not has_minimums(part, [window]) or not has_minimums(rest, [host.window]) { continue }
+        var more = copy shown + [Tile { window, rect: part }]
+        more[at].rect = rest
+        if layout.gained.is_empty() and is_in_order(more) { return index }
+        if may_wrap and is_wrapped_layout(more) { return index }
+      }
+    }
   }
 
   none

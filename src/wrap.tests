@@ -183,3 +183,23 @@ test "up to 14 windows are all kept if they wrap with not a pixel to spare" (see
   rng.shuffle(edit windows)
   expect count_kept(area, windows) == windows.size
 }
+
+type CrowdSize = Int where 4 <= it <= 12
+
+test "however soon the searches give up, no window is not found that a cut would hold" (
+  count: CrowdSize,
+  seed: u64,
+) {
+  var rng = random.new(seed)
+  area = Rect(-3, 2, rng.between(6, 12), rng.between(4, 9))
+  priorities = rng.between(1, 3)
+  windows = List.filled_by(count, _ => {
+    frame = Rect(rng.below(16), rng.below(8), rng.between(1, 10), rng.between(1, 6))
+    window(frame, rng.between(1, 5), rng.between(1, 4), rng.below(priorities))
+  })
+
+  steps = rng.below(2) * rng.below(20_000)
+  plain = search.arrange(area, windows, steps)
+  expect model.needlessly_not_found(plain, may_wrap: false) is none
+  expect model.needlessly_not_found(show_more(plain, steps), may_wrap: true) is none
+}

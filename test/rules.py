@@ -152,13 +152,42 @@ def parts_in_reading_order(shown):
             if first and len(first + second) == len(shown) and not any(
                     was_left_of(later, earlier) for earlier, _ in first for later, _ in second):
                 return first, second
-    raise AssertionError("no split is in reading order")
+    return None
 
 
-def check_reading_order(shown):
-    if len(shown) > 1:
-        for part in parts_in_reading_order(shown):
-            check_reading_order(part)
+def is_in_reading_order(shown):
+    if len(shown) == 1:
+        return True
+    parts = parts_in_reading_order(shown)
+    return parts is not None and all(map(is_in_reading_order, parts))
+
+
+def is_in_order(shown):
+    return all(is_left_of(frame, other_frame) or not was_left_of(window, other)
+               for window, frame in shown for other, other_frame in shown)
+
+
+def cuts_for(window, shown):
+    """Yields each layout that has the window in a part of a shown one, with both minimum sizes. A
+    cut is tried at either end of its range, and wherever it lines up with another window."""
+    for host, whole in shown:
+        others = [pair for pair in shown if pair[0] is not host]
+        for (at, size), (a, b) in itertools.product(AXES, [(window, host), (host, window)]):
+            start, end = whole[at], whole[at] + whole[size]
+            lines = {start + a[f"min_{size}"], end - b[f"min_{size}"]}
+            for line in lines | {frame[at] for _, frame in others}:
+                first, second = {**whole, size: line - start}, {**whole, at: line, size: end - line}
+                if fits(a, first) and fits(b, second):
+                    yield [(a, first), (b, second)] + others
+
+
+def check_not_found(splits, windows):
+    """For a layout that isn't aligned."""
+    shown = [(windows[each["name"]], each["frame"]) for each in splits["shown"]]
+    for each in splits["minimized"]:
+        for more in cuts_for(windows[each["name"]], shown) if each["reason"] == "not_found" else []:
+            assert not is_in_order(more), f"a cut would hold {each['name']}"
+            assert "wrapped_for" not in splits or not is_in_reading_order(more), each["name"]
 
 
 def check_gains(plain, wrapped, names):
@@ -232,12 +261,7 @@ def check_screen(screen, report, windows):
     check_disturbance(area, shown, splits["disturbance"])
     assert splits["disturbance"]["minimized"] == len(minimized)
     assert all(fits(window, frame) for window, frame in shown)
-    if splits.get("wrapped_for"):
-        check_reading_order(shown)
-    else:
-        for window, frame in shown:
-            for other, other_frame in shown:
-                assert is_left_of(frame, other_frame) or not was_left_of(window, other)
+    assert is_in_reading_order(shown) if splits.get("wrapped_for") else is_in_order(shown)
 
     cells = list(zip(windows.values(), equal_grid(area, len(windows)), strict=True))
     assert grid["shown"] == [{"name": window["name"], "frame": cell} for window, cell in cells]
@@ -318,6 +342,7 @@ def check(screens, windows):
             check_screen(screen, report, own)
         for report in [before, after]:
             check_against_grid(report, own)
+            check_not_found(report["splits"], own)
         check_gains(before["splits"], after["splits"], own)
         check_gains(moved[0]["splits"], moved[1]["splits"], own)
         check_aligned(before, moved[0], own, step)
@@ -356,6 +381,16 @@ def check_heap(count):
          "frame": rect(rng.randint(0, 200), 0, rng.randint(300, 1300), rng.randint(300, 700))}
         for number in range(count)])
 
+
+def check_crowded(seed, count):
+    """With equal priorities, the search gives up on many windows, and some of those are small."""
+    print(f"seed {seed}: {count} windows of one priority", flush=True)
+    rng = random.Random(seed)
+    check(SCREENS[:1], [{**random_window(rng, number, rng.choice([100, 500])), "priority": 0}
+                        for number in range(count)])
+
+
+check_crowded(402, 80)
 
 for count in [2, 3, 4, 5, 7, 12, 30, 100, 1000]:
     check_heap(count)
