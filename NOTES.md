@@ -1,7 +1,7 @@
 # Notes
 
 ## Open questions about the spec
-None.
+- **On a screen where `--wrap` has gained a window, does a cut count if it keeps every window wholly left of those it was left of, but isn't in reading order?** The ticket can be read so, but such a screen has to have a wrapped layout. We don't take that cut, and the window stays `not_found`. It needs a wrapped layout that has no pair out of order, and didn't arise on about 800 random screens.
 
 ## Rules that must always hold
 1. The visible windows cover each occupied screen's usable area exactly: no pixel is bare, none is covered twice, and nothing sticks out.
@@ -18,11 +18,14 @@ None.
 12. Without `--align`, or with `--align 1`, no edge is moved.
 13. Before aligning, no window is squeezed to a sliver while others in its row or column could spare it room.
 14. Before aligning, the splits never disturb more than an old grid that keeps the minimum sizes and the order. This outranks sharing in proportion.
+15. Before aligning, no window is `not_found` that fits by cutting a shown one in two.
 
 ## Other rules
 - Without `--wrap`, "left of" doesn't allow stacking. Six windows in a row stay six columns, and some are minimized if their minimum widths don't fit, even where two rows of three would hold them.
 - A small window of low priority goes when one of higher priority has no room. The exception is a window that's too large for its screen even alone. It's minimized whatever its priority, and takes no others with it.
-- The search stops after a fixed allowance of work, and has to say `not_found` when it gives up. The lower priorities then go too, though a fit may exist. From 16 windows, a fit that needs new rows and has no pixel to spare is missed more often than not. With 14, one is missed now and then.
+- The search stops after a fixed allowance of work, and has to say `not_found` when it gives up and no cut holds the window. The lower priorities then go too, though a fit may exist. From 16 windows, a fit that needs new rows and has no pixel to spare is missed more often than not. With 14, one is missed now and then.
+- A window is cut in even if there's only a pixel for it. After two rounds of cutting, a window whose turn comes is only tried by a cut, and the rectangles are shared again but not annealed.
+- A window that was `no_room` becomes `not_found` if one of higher rank is cut in that might fill the hole it left.
 - Rows and columns are those of the splits. A stack inside a row is as wide as its neediest row asks for, so a window in it can get more than its share. So can one that the order stretches. Windows that only line up by chance don't share.
 - Disturbance is measured as README.md says. In a tie with the old grid, the search's layout stays.
 - Whether two frames slightly overlap goes by their widths as given, even if one of them counts as ending earlier because of a third.

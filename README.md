@@ -108,7 +108,7 @@ With `--json`, each of `screens` has its `name` and `usable`, and two layouts, `
 |-|-|
 | `too_large` | Its minimum size is larger than the screen. |
 | `no_room` | No nested splits hold it, in order, with the windows kept before it. Nor does it help to add later ones, as far as the priorities allow. |
-| `not_found` | The search gave up, so there may have been room. |
+| `not_found` | The search gave up, so there may have been room, though not by cutting a shown window in two. |
 | `outranked` | A window of higher priority was minimized for one of the two reasons above. |
 
 With `--wrap`, `no_room` means that no wrapped layout holds the window with those kept before it. It's `not_found` if that search gave up, or if it was `not_found` without the option. `outranked` goes by the windows that are still minimized.
@@ -122,6 +122,8 @@ For up to 14 windows on a screen, it tries to rule out every nested split before
 If the old grid keeps every minimum size and the order, nothing is minimized. When there are a few windows too many, the top ranks still get the search that they would by themselves.
 
 Annealing then picks among the splits that fit, so the result isn't always the least disturbing one possible. The same input always gives the same layout. Ten windows take up to half a second, thirty that can't all fit take a few seconds, and a hundred take up to ten.
+
+Last, each window that the search gave up on is shown if cutting one of the rectangles in two holds it, with both minimum sizes and the order. With `--wrap`, a cut may also give a wrapped layout, and has to on a screen that has gained a window. The windows that only it outranked then get their turn, and the rectangles are worked out again, until no such cut is left. All of this comes before `--align` moves the edges.
 
 `--wrap` has an allowance of its own, and likewise tries to rule out every wrapped layout of up to 14 windows. Beyond that, a window that stays minimized is usually `not_found`. With any number, it shows all that aren't too large whenever plain rows hold them. Those take the windows by their frames' left edges, in input order on a tie, start a new row whenever the next minimum width doesn't fit, and are each as tall as their largest minimum height. Wrapping usually adds less than half a second, and about a second and a half on the hardest screens.
 
@@ -153,6 +155,7 @@ The proofs stop at each screen's entry for the JSON. Gathering those entries and
 **Only tested:**
 - That windows are minimized only when they have to be, and so that `no_room` is true. That takes in the exhaustive search, the quick sum, and trying later windows to fill holes. The windows and their reasons are compared with a search of every pixel, for up to six loose windows, for up to eight that crowd each other across two screens, and for full screens of up to nine with one too many. Larger sets are known to fit: 10 and 20 with their rows scrambled, tiled screens of up to 40 with two too many, and old grids of up to 40.
 - That up to three windows of lower rank don't displace any on a tight screen of up to 22 that were all shown. The claims alone would allow `not_found` for any window but the first.
+- That no `not_found` window fits by a cut, and that those it outranked get their turn. Screens of up to 12 windows, where the search has little or no allowance, are compared with a cut at every pixel, with and without `--wrap`. test/rules.py checks the built program's crowded screens too.
 - That rows and columns are shared in proportion. In drawn splits of up to 16 windows, wrapped or not, no way of moving the edges gives a window two more pixels at the cost of those with larger shares.
 - That the disturbance is low. Four windows are compared with every possible tree, and a screen whose frames are already its nested splits stays as it is.
 - That a wrapped layout's splits are in reading order, that `--wrap` gains just the windows that it should, and so that its `no_room` is true. Up to seven windows are compared with a search of every pixel. Larger sets are known to fit: up to 14 with no pixel to spare, and plain rows of up to 429. The disturbance of five wrapped windows is compared with every possible tree.

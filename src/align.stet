@@ -1,19 +1,10 @@
 // Moves the edges between a layout's windows to multiples of a step, for a scaled display.
 //
 // Each goes to its nearest multiple, unless that would break a minimum size or the order.
-import ./geometry { Rect, Step }
-import ./layout { Layout, Tiling, only_aligns }
+import ./geometry { Step }
+import ./layout { Layout, only_aligns }
 import ./placement
 import ./scene { Scene }
-import ./tree { Tree }
-
-// `panes` has each shown window's index in the scene.
-fn tree_of(tiling: Tiling, panes: Map<Size, Size>) -> Tree {
-  match tiling {
-    :window(index) => :leaf(panes.get(index) else panic("a tiling's windows are shown"))
-    :split(axis, _, first, second) => :split(axis, tree_of(first, panes), tree_of(second, panes))
-  }
-}
 
 pub fn edges(layout: Layout, step: Step) -> Layout {
   claim only_aligns(layout, result, step)
@@ -28,12 +19,10 @@ pub fn edges(layout: Layout, step: Step) -> Layout {
   }
 
   scene = Scene(layout.area, layout.windows, shown, is_wrapped: not layout.gained.is_empty())
-  var panes = Map<Size, Size>(), rects = List<Rect>()
-  for pane, index in scene.members() {
+  rects = scene.members().map(index => {
     :shown(rect) = layout.places[index] else panic("the scene has just the shown windows")
-    panes[index] = pane
-    rects.push(rect)
-  }
+    rect
+  })
 
-  layout.aligned(placement.aligned_tiling(scene, tree_of(tiling, panes), rects, step), step)
+  layout.aligned(placement.aligned_tiling(scene, scene.tree_of(tiling), rects, step), step)
 }

@@ -1,8 +1,8 @@
 import random
 import ./desktop { Window }
-import ./geometry { Axis }
-import ./layout { Place }
-import ./samples { tight, window }
+import ./geometry { Axis, Rect }
+import ./layout { Place, Tiling }
+import ./samples { random_tiling, tight, window }
 
 const screen = Rect(0, 0, 100, 100)
 
@@ -61,31 +61,6 @@ test "an edge stays if its multiples are beyond the largest coordinates" {
   layout =
     Layout(area, [window(area), window(area)], [], :split(:across, 4, :window(0), :window(1)))
   expect edges(layout, 64) == layout
-}
-
-// Cuts an area at random, and adds a window for each part, which stood just there and has up to
-// `spare` pixels more than it needs.
-fn random_tiling(
-  area: Rect,
-  count: Int,
-  spare: Int,
-  edit windows: List<Window>,
-  edit rng: random.Rng,
-) -> Tiling {
-  axis = if rng.chance(0.5) { Axis.across } else { :down }
-  if count == 1 or area.length(axis) < 2 {
-    min_width = max(area.width - rng.between(0, spare), 1)
-    min_height = max(area.height - rng.between(0, spare), 1)
-    windows.push(window(area, min_width, min_height))
-    return :window(windows.size - 1)
-  }
-
-  length = rng.between(1, area.length(axis) - 1)
-  first_count = rng.between(1, count - 1)
-  (first_area, second_area) = area.cut(axis, length)
-  first = random_tiling(first_area, first_count, spare, edit windows, edit rng)
-  second = random_tiling(second_area, count - first_count, spare, edit windows, edit rng)
-  :split(axis, length, first, second)
 }
 
 // The ticket's rule for one side of a window, by trying each coordinate around it.

@@ -1,6 +1,6 @@
 // The input: the screens that are attached now, and the windows as they stood before the change.
 import json { Json }
-import ./geometry { Length, Rect, max_coordinate }
+import ./geometry { Axis, Length, Rect, max_coordinate }
 
 pub type Name = Text where not it.is_empty(), "can't be empty"
 pub type Pixels = Int where 1 <= it <= max_coordinate
@@ -28,6 +28,10 @@ pub Window is Json { skip overhang }
 pub fn Window.counted_end(self) -> Int { @frame.right() - @overhang }
 
 pub fn Window.was_left_of(self, other: Window) -> Bool { @counted_end() <= other.frame.x }
+
+pub fn Window.minimum(self, axis: Axis) -> Length {
+  if axis is :across { @min_width } else { @min_height }
+}
 
 pub fn Window.fits_in(self, rect: Rect) -> Bool {
   @min_width <= rect.width and @min_height <= rect.height

@@ -25,6 +25,12 @@ pub fn Rect.overlaps(self, other: Rect) -> Bool {
     and max(@y, other.y) < min(@bottom(), other.bottom())
 }
 
+// Says whether they overlap, or meet at a side or a corner.
+pub fn Rect.touches(self, other: Rect) -> Bool {
+  max(@x, other.x) <= min(@right(), other.right())
+    and max(@y, other.y) <= min(@bottom(), other.bottom())
+}
+
 pub fn Rect.is_left_of(self, other: Rect) -> Bool { @right() <= other.x }
 pub fn Rect.is_above(self, other: Rect) -> Bool { @bottom() <= other.y }
 

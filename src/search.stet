@@ -1,5 +1,6 @@
 // Decides which of a screen's windows stay visible, and finds nested splits for them.
 import ./anneal
+import ./cutting
 import ./desktop { Window }
 import ./effort { Effort }
 import ./exhaustive
@@ -11,7 +12,7 @@ import ./sketch
 import ./tree { Outcome, Tree }
 
 // What one screen may spend on finding fits, which comes to a few seconds. The head start may spend
-// about a third as much again.
+// about a third as much again, and the turns that follow a cut a fifth.
 const fitting_steps = 200_000_000
 
 // Roughly what it takes to set up a scene and try the quick guesses on it.
@@ -44,9 +45,12 @@ fn find_fit(scene: Scene, grown: Tree?, edit effort: Effort) -> Outcome {
 // The windows to show, with a tree that fits them.
 pub data Choice { scene: Scene, tree: Tree }
 
+pub fn Choice.tiling(self) -> Tiling {
+  placement.tiling(@scene, @tree) else panic("a tree that was found has to fit")
+}
+
 pub fn Choice.least_disturbing(self) -> Tiling {
-  tree = anneal.least_disturbing(@scene, @tree)
-  placement.tiling(@scene, tree) else panic("a tree that was found has to fit")
+  Choice { scene: @scene, tree: anneal.least_disturbing(@scene, @tree) }.tiling()
 }
 
 // Adds a window to the tree, wherever it overflows least. `larger` is the scene with that window.
@@ -68,6 +72,11 @@ pub fn candidates(area: Rect, windows: [Window]) -> List<Size> {
 
 type Attempt = fits(Choice) | no_room | gave_up
 
+// If this is true, the scene doesn't fit along with any other windows either.
+fn is_beyond_help(scene: Scene, edit effort: Effort) -> Bool {
+  scene.is_plainly_overfull() or effort.lend_half(loan => exhaustive.is_hopeless(scene, edit loan))
+}
+
 // Looks for a fit for a scene. If it has none by itself, this tries it with some of the `later`
 // windows, in their order of rank, since they may fill the holes that it leaves.
 fn fit_with_fillers(
@@ -88,8 +97,7 @@ fn fit_with_fillers(
     :impossible => {}
   }
 
-  if later.is_empty() or scene.is_plainly_overfull() { return :no_room }
-  if effort.lend_half(loan => exhaustive.is_hopeless(scene, edit loan)) { return :no_room }
+  if later.is_empty() or is_beyond_help(scene, edit effort) { return :no_room }
 
   // To pass over a window is to minimize it, which rules out all those of lower priority.
   peers = later.filter(index => windows[index].priority == windows[later[0]].priority)
@@ -148,23 +156,20 @@ fn head_start(area: Rect, windows: [Window], ranked: [Size], steps: Size) -> Cho
   none
 }
 
-// Keeps every candidate if it can. Otherwise it keeps them one at a time, and once one has found
-// no room, only tries the others of the same priority. It adds to `ruled_out` those that it
-// shows there's no room for.
-fn choose(area: Rect, windows: [Window], steps: Size, edit ruled_out: List<Size>) -> Choice? {
+// Keeps the waiting windows one at a time, and once one has found no room, only tries the others of
+// the same priority. It adds to `ruled_out` those that it shows there's no room for.
+fn take_turns(
+  area: Rect,
+  windows: [Window],
+  take choice: Choice?,
+  take waiting: List<Size>,
+  edit effort: Effort,
+  edit ruled_out: List<Size>,
+) -> Choice? {
   claim every index in ruled_out {
     (old ruled_out).has(index) or add_window(index: index) returned :no_room
   }
 
-  var waiting = candidates(area, windows), effort = Effort(steps)
-  if waiting.is_empty() { return none }
-  everything = Scene(area, windows, waiting)
-  if find_fit(everything, none, edit effort) is :found(tree) {
-    return Choice { scene: everything, tree }
-  }
-
-  var choice = head_start(area, windows, waiting, steps)
-  waiting.remove_range(0, choice?.scene.panes.size else 0)
   while not waiting.is_empty() {
     index = waiting.remove(0)
     match add_window(area, windows, choice, index, waiting, edit effort) {
@@ -184,6 +189,40 @@ fn choose(area: Rect, windows: [Window], steps: Size, edit ruled_out: List<Size>
   choice
 }
 
+// Keeps every candidate if it can, and otherwise gives each its turn.
+fn choose(area: Rect, windows: [Window], steps: Size, edit ruled_out: List<Size>) -> Choice? {
+  claim every index in ruled_out {
+    (old ruled_out).has(index) or add_window(index: index) returned :no_room
+  }
+
+  var waiting = candidates(area, windows), effort = Effort(steps)
+  if waiting.is_empty() { return none }
+  everything = Scene(area, windows, waiting)
+  if find_fit(everything, none, edit effort) is :found(tree) {
+    return Choice { scene: everything, tree }
+  }
+
+  start = head_start(area, windows, waiting, steps)
+  waiting.remove_range(0, start?.scene.panes.size else 0)
+  take_turns(area, windows, start, waiting, edit effort, edit ruled_out)
+}
+
+// A window that's shown late may fill the hole for which one of lower rank was ruled out. This says
+// whether one still has no room, now that `larger` has more windows than `layout` shows.
+fn stays_ruled_out(index: Size, layout: Layout, larger: Scene, edit effort: Effort) -> Bool {
+  windows = layout.windows
+  ahead = larger.members().filter(other => {
+    (windows[other].priority, index) > (windows[index].priority, other)
+  })
+
+  ahead.all(other => layout.places[other] is :shown(_))
+    or is_beyond_help(Scene(layout.area, windows, ahead + [index]), edit effort)
+}
+
+// Each window that's cut in moves the others, which may make room for another cut. The first few
+// rounds of that also search and anneal again. Any more only cut, to keep the time down.
+pub const searching_rounds = 2
+
 pub fn arrange(area: Rect, windows: [Window], steps: Size = fitting_steps) -> Layout {
   claim result.area == area and result.windows == windows
 
@@ -192,7 +231,20 @@ pub fn arrange(area: Rect, windows: [Window], steps: Size = fitting_steps) -> La
     if result.places[index] is :minimized(:no_room) { add_window(index: index) returned :no_room }
   }
 
-  var ruled_out = List<Size>()
-  tiling = choose(area, windows, steps, edit ruled_out).map(choice => choice.least_disturbing())
-  Layout(area, windows, ruled_out, tiling)
+  var ruled_out = List<Size>(), effort = Effort(steps / 5), round = 0
+  var tiling = choose(area, windows, steps, edit ruled_out).map(choice => choice.least_disturbing())
+  loop {
+    invariant every index in ruled_out { add_window(index: index) returned :no_room }
+
+    layout = Layout(area, windows, ruled_out, tiling)
+    gain = cutting.show_more(layout, is_wrapped: false) else return layout
+    ruled_out.retain(index => stays_ruled_out(index, layout, gain.choice.scene, edit effort))
+    round += 1
+    tiling = if round <= searching_rounds {
+      take_turns(area, windows, gain.choice, gain.waiting, edit effort, edit ruled_out)
+        .map(choice => choice.least_disturbing())
+    } else {
+      gain.choice.tiling()
+    }
+  }
 }

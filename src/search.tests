@@ -346,3 +346,29 @@ test "the ticket's window n is shown, since a's rectangle has room for both" {
   expect minimized(Rect(0, 0, 1920, 1050), windows)
     == [(11, :not_found), (12, :not_found), (14, :not_found)]
 }
+
+test "a window is no longer ruled out once an earlier one is shown that may fill its hole" {
+  // The corner ranks ahead of the pinwheel's last window, which only fits along with it.
+  windows = (pinwheel[..4] + [corner, pinwheel[4], small_screen]).map(tile => tight(tile))
+  four = Layout(small_screen, windows, [5, 6], arrange(small_screen, windows[..4]).tiling)
+  five = Scene(small_screen, windows, [0, 1, 2, 3, 4])
+  var effort = Effort(fitting_steps)
+  expect not stays_ruled_out(5, four, five, edit effort)
+  expect stays_ruled_out(6, four, five, edit effort)
+  expect stays_ruled_out(5, four, Scene(small_screen, windows, [0, 1, 2, 3]), edit effort)
+}
+
+test "once a cut shows a window, one that only it outranked gets a search of its own" {
+  area = Rect(0, 0, 10, 10)
+  windows = [
+    window(Rect(1, 4, 6, 6), 6, 2),
+    window(Rect(5, 1, 5, 4), 5, 4),
+    window(Rect(3, 7, 1, 2), 4, 1),
+    window(Rect(8, 5, 4, 5), 4, 2),
+    tight(area, -1),
+    window(area, 1, 1, -2),
+  ]
+  var ruled_out = List<Size>()
+  expect choose(area, windows, 0, edit ruled_out)?.scene.panes.size == 3
+  expect minimized(area, windows, steps: 0) == [(4, :no_room), (5, :outranked)]
+}

@@ -1,5 +1,6 @@
 // Shows more of a screen's windows than a layout does, if wrapping them into rows makes room.
 import ./anneal
+import ./cutting
 import ./effort { Effort }
 import ./layout { Layout, Tiling, only_shows_more }
 import ./placement
@@ -10,7 +11,7 @@ import ./tree { Outcome, Tree }
 import ./wrapped_fit
 
 // What one screen may spend on finding wrapped fits, which comes to a second or so. Guessing may
-// spend a fifth as much again.
+// spend a fifth as much again. Each round of turns that follows a cut gets a fifth of both.
 const wrapping_steps = 200_000_000
 
 // What it may then spend on drawing other trees to compare.
@@ -74,23 +75,21 @@ fn fit_window(
   )
 }
 
-// Tries the minimized windows one at a time, and returns none if it gains none. It adds to
-// `ruled_out` those that it shows there's no room for.
+// Tries the waiting windows one at a time, after those that are kept. It adds to `ruled_out` those
+// that it shows there's no room for.
 //
 // A wrapped layout is still one if a window leaves it. So unlike in a plain layout, later windows
 // can never help one to fit.
-fn gain(plain: Layout, steps: Size, edit ruled_out: List<Size>) -> Choice? {
+fn take_turns(
+  plain: Layout,
+  take kept: List<Size>,
+  take choice: Choice?,
+  take waiting: List<Size>,
+  steps: Size,
+  edit ruled_out: List<Size>,
+) -> Choice? {
   claim every index in ruled_out {
     (old ruled_out).has(index) or fit_window(index: index) returned :impossible
-  }
-
-  ranked = candidates(plain.area, plain.windows)
-  var kept = ranked.filter(index => plain.places[index] is :shown(_))
-  var waiting = ranked.filter(index => plain.places[index] is :minimized(_))
-  var choice = head_start(plain, kept, waiting)
-  if choice is some(start) {
-    waiting.remove_range(0, start.scene.panes.size - kept.size)
-    kept = start.scene.members()
   }
 
   var allowance = Allowance { searching: Effort(steps), guessing: Effort(steps / 5) }
@@ -111,6 +110,24 @@ fn gain(plain: Layout, steps: Size, edit ruled_out: List<Size>) -> Choice? {
   }
 
   choice
+}
+
+// Tries the minimized windows, and returns none if it gains none.
+fn gain(plain: Layout, steps: Size, edit ruled_out: List<Size>) -> Choice? {
+  claim every index in ruled_out {
+    (old ruled_out).has(index) or fit_window(index: index) returned :impossible
+  }
+
+  ranked = candidates(plain.area, plain.windows)
+  var kept = ranked.filter(index => plain.places[index] is :shown(_))
+  var waiting = ranked.filter(index => plain.places[index] is :minimized(_))
+  choice = head_start(plain, kept, waiting)
+  if choice is some(start) {
+    waiting.remove_range(0, start.scene.panes.size - kept.size)
+    kept = start.scene.members()
+  }
+
+  take_turns(plain, kept, choice, waiting, steps, edit ruled_out)
 }
 
 // Few changes to a tight tree keep the reading order, so annealing seldom gets from rows to
@@ -136,7 +153,25 @@ pub fn show_more(plain: Layout, steps: Size = wrapping_steps) -> Layout {
     }
   }
 
-  var ruled_out = List<Size>()
-  tiling = gain(plain, steps, edit ruled_out).map(least_disturbing)
-  plain.wrapped(ruled_out, tiling)
+  var ruled_out = List<Size>(), round = 0
+  var tiling = gain(plain, steps, edit ruled_out).map(least_disturbing)
+  loop {
+    invariant every index in ruled_out { fit_window(index: index) returned :impossible }
+
+    layout = plain.wrapped(ruled_out, tiling)
+    cut = cutting.show_more(layout, is_wrapped: true) else return layout
+    round += 1
+    tiling = if round <= search.searching_rounds {
+      take_turns(
+        plain,
+        cut.choice.scene.members(),
+        cut.choice,
+        cut.waiting,
+        steps / 5,
+        edit ruled_out,
+      ).map(least_disturbing)
+    } else {
+      cut.choice.tiling()
+    }
+  }
 }

@@ -203,3 +203,17 @@ test "however soon the searches give up, no window is not found that a cut would
   expect model.needlessly_not_found(plain, may_wrap: false) is none
   expect model.needlessly_not_found(show_more(plain, steps), may_wrap: true) is none
 }
+
+test "a window that no guess has room for is gained by a cut" {
+  area = Rect(0, 0, 10, 10)
+  windows = [
+    window(Rect(2, 3, 2, 6), 5, 6),
+    window(Rect(8, 5, 9, 2), 4, 6),
+    window(Rect(4, 6, 1, 5), 3, 3),
+    window(Rect(6, 3, 7, 4), 2, 3),
+    window(Rect(2, 2, 5, 6), 1, 3),
+  ]
+  expect count_kept(area, windows, steps: 0) < 5
+  wrapped = show_more(search.arrange(area, windows, steps: 0), steps: 0)
+  expect reasons(wrapped).all(why => why is none) and not wrapped.gained.is_empty()
+}

@@ -1,0 +1,119 @@
+// Shows windows that the search gave up on, by cutting a shown window's rectangle in two.
+//
+// This is quick and never gives up, so it goes last, on the rectangles that would be printed.
+import ./desktop { Window }
+import ./geometry { Axis, Rect }
+import ./layout { Layout }
+import ./scene { Scene }
+import ./seams { Tile }
+import ./search { Choice, candidates }
+
+// The tile at `host` keeps `rest`, and gives up `part`.
+data Cut { host: Size, rest: Rect, part: Rect }
+
+// A screen's shown windows, as they're being cut.
+type Board { windows: [Window], tiles: List<Tile>, is_wrapped: Bool }
+
+fn Board.may_stand(self, a: Window, a_rect: Rect, b: Window, b_rect: Rect) -> Bool {
+  not a.was_left_of(b) or a_rect.is_left_of(b_rect) or (@is_wrapped and a_rect.is_above(b_rect))
+}
+
+fn Board.tiles_after(self, cut: Cut, index: Size) -> List<Tile> {
+  var tiles = copy @tiles
+  tiles[cut.host].rect = cut.rest
+  tiles.push(Tile { window: index, rect: cut.part })
+  tiles
+}
+
+// The host only shrinks, so only the new window can be out of order with another.
+fn Board.allows(self, cut: Cut, index: Size) -> Bool {
+  window = @windows[index]
+  for at, tile in @tiles {
+    (other, rect) = (@windows[tile.window], if at == cut.host { cut.rest } else { tile.rect })
+    if not @may_stand(window, cut.part, other, rect) { return false }
+    if not @may_stand(other, rect, window, cut.part) { return false }
+  }
+
+  not @is_wrapped or seams.tiling(@tiles_after(cut, index), @windows, is_wrapped: true) is not none
+}
+
+// Returns the lengths that are worth trying for a cut's first part, from `least` to `most`. The
+// order is easiest to keep at one extreme. Reading order may instead need the cut to line up with a
+// neighbor's edge, so that a split can run along both.
+fn Board.lengths(self, whole: Rect, axis: Axis, least: Int, most: Int) -> List<Int> {
+  var lengths: List<Int> = [(least + most) / 2]
+  if not @is_wrapped { return lengths + [least, most] }
+  for tile in @tiles {
+    length = tile.rect.start(axis) - whole.start(axis)
+    if least <= length <= most and tile.rect.touches(whole) { lengths.push_unique(length) }
+  }
+
+  lengths
+}
+
+fn Board.find_cut_of(self, host: Size, axis: Axis, index: Size) -> Cut? {
+  (window, whole) = (@windows[index], @tiles[host].rect)
+  (needed, kept) = (window.minimum(axis), @windows[@tiles[host].window].minimum(axis))
+  for length in @lengths(whole, axis, kept, whole.length(axis) - needed) {
+    (rest, part) = whole.cut(axis, length)
+    if @allows(Cut { host, rest, part }, index) { return Cut { host, rest, part } }
+  }
+
+  for length in @lengths(whole, axis, needed, whole.length(axis) - kept) {
+    (part, rest) = whole.cut(axis, length)
+    if @allows(Cut { host, rest, part }, index) { return Cut { host, rest, part } }
+  }
+
+  none
+}
+
+// Takes the cut with the most pixels to spare. Returns false if there's none.
+fn Board.cut_in(edit self, index: Size) -> Bool {
+  window = @windows[index]
+  var best: Cut? = none, most_spare = -1
+  for host, tile in @tiles {
+    if not window.fits_in(tile.rect) { continue }
+    for axis in Axis.all {
+      spare = tile.rect.length(axis) - window.minimum(axis) - @windows[tile.window].minimum(axis)
+      if spare <= most_spare { continue }
+      best = @find_cut_of(host, axis, index) else continue
+      most_spare = spare
+    }
+  }
+
+  @tiles = @tiles_after(best else return false, index)
+  true
+}
+
+// `waiting` has the windows whose turn has come now, in order of rank.
+pub data Gain { choice: Choice, waiting: List<Size> }
+
+// Returns none if no `not_found` window fits by a cut. With `is_wrapped`, a cut has to give a
+// wrapped layout.
+pub fn show_more(layout: Layout, is_wrapped: Bool) -> Gain? {
+  var board = Board { windows: layout.windows, tiles: [], is_wrapped }
+  for window, place in layout.places {
+    if place is :shown(rect) { board.tiles.push(Tile { window, rect }) }
+  }
+
+  shown_count = board.tiles.size
+  var waiting = List<Size>(), is_any_left_out = false
+  for index in candidates(layout.area, layout.windows) {
+    match layout.places[index] {
+      :shown(_) => {}
+      :minimized(:not_found) => if not board.cut_in(index) { is_any_left_out = true }
+      :minimized(:no_room | :too_large) => is_any_left_out = true
+      :minimized(:outranked) => {
+        if is_any_left_out { break }
+
+        // None may go ahead of one that hasn't had its search.
+        if not waiting.is_empty() or not board.cut_in(index) { waiting.push(index) }
+      }
+    }
+  }
+
+  if board.tiles.size == shown_count { return none }
+  scene = Scene(layout.area, layout.windows, board.tiles.map(tile => tile.window), is_wrapped)
+  tiling = seams.tiling(board.tiles, layout.windows, is_wrapped) else panic("each cut is a split")
+  Gain { choice: Choice { scene, tree: scene.tree_of(tiling) }, waiting }
+}
