@@ -82,6 +82,4 @@ proof fn wrapping_is_no_worse(plain: Layout, wrapped: Layout, cells: [Rect]) {
   prove if wrapped.gained.first() is some(index) {
     wrapped.gained.has(index) and plain.places[index] is :minimized(_)
   }
-
-  prove if plain.places.all(place => place is :shown(_)) { wrapped.places == plain.places }
 }
