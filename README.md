@@ -136,7 +136,7 @@ Last, each window that the search gave up on is shown if cutting one of the rect
 - `too_large` is given to just the windows that are too large for their screen. `outranked` is given to just the others that have a lower priority than one that's `no_room` or `not_found`.
 - A window only gets `no_room` if, when its turn came, a quick sum of the minimum sizes or a finished search ruled it out, and never on a guess. That those two answer rightly is only tested. If another window is `not_found`, there may still be a layout that holds them all.
 - The same goes for `no_room` with `--wrap`, and a window that was `not_found` without the option never gets it.
-- If the old grid keeps every minimum size and the order, the splits show every window, and without `--align` they disturb no more than it does, before rounding. The measure itself is only tested.
+- Without `--align`, if the old grid keeps every minimum size and the order, the splits show every window and disturb no more than it does, before rounding. The measure itself is only tested.
 - Aligning with N = 1 leaves a layout as it is.
 - Which window was left of which is worked out just as defined above, and two windows are never each left of the other. A window with no slight overlap counts as it was given. That the search asks for no more order than this is only tested.
 - Input that's accepted has a screen, no two screens or two windows with one name, and no screens that overlap.
