@@ -40,11 +40,25 @@ It exits with 0 even if windows were minimized, with 2 for input that it can't u
                    "screen": "left", "min_width": 500, "min_height": 400, "priority": 5}]
     }
 
-`screens` are those attached now, each with its area less any panels. A window's `frame` is where it stood before the change. Its other fields are optional: the minimums are 1 and the priority is 0 unless given. A minimum of 0 is the same as leaving it out, and a negative one is refused.
+`screens` are those attached now, each with its area less any panels. A window's `frame` is where it stood before the change. Its other fields are optional: the minimums are 1 and the priority is 0 unless given. A minimum of 0 is the same as leaving it out.
 
-A window goes to its `screen` if that's attached, so it returns there on docking again. Otherwise it goes to the screen that its frame overlaps most, or else to the nearest.
+**A window with no minimum can be crushed by one of lower priority that has one.** Priorities decide which windows are shown, and not how much room each gets. If an editor with priority 9 and no minimum shares a screen 1920 pixels wide with a video that needs 1900, the editor gets the other 20. So give a minimum to every window that has to stay usable.
 
-Some systems report a window that's already minimized at -32000,-32000. That doesn't say where it stood, so a frame with both `x` and `y` exactly -32000 is refused, and the message names the first such window. Give the frame that it has when restored, or leave it out. **Only this one parking place is recognized.** Any other frame counts as given, however far off it is, and can spoil the layout and the disturbance.
+A window goes to its `screen` if one of exactly that name is attached, so it returns there on docking again. Otherwise it goes to the screen that its frame overlaps most, or else to the nearest. A newly attached screen stays empty unless that sends a window there.
+
+### What's refused
+
+**Every window needs a name of its own, and so does every screen.** Two windows that are both named "Terminal" get the whole desktop refused, so use an id rather than a title.
+
+When it refuses its input, `retile` says why, prints no layout and exits with 2. Besides repeated names, it refuses:
+
+- An empty name, an unknown field, or anything else that isn't JSON of the form above.
+- A desktop with no screen, or with screens that overlap. List a mirrored pair once.
+- A frame or a screen whose width or height is below 1, or a negative minimum.
+- A size or an edge beyond ±2,147,483,647, which is what the C module can hold.
+- A parked frame, which has both `x` and `y` exactly -32000.
+
+Some systems report a window that's already minimized as parked, which doesn't say where it stood. Give the frame that it has when restored, or leave it out. The message names the first parked window, ahead of any other fault in input that's well formed. **Only this one parking place is recognized.** Any other frame counts as given, however far off it is, and can spoil the layout and the disturbance.
 
 ## Which window was left of which
 
@@ -117,7 +131,7 @@ With `--wrap`, `no_room` means that no wrapped layout holds the window with thos
 
 ## How far it searches
 
-For up to 14 windows on a screen, it tries to rule out every nested split before it minimizes one. For more, it uses quick guesses and simulated annealing, which can miss a tight fit. Either way it has a fixed allowance of work, and says `not_found` if that wasn't enough to be sure. When three monitors' windows come to one screen with equal priorities, that happens on about one screen in seven with 14 windows, and on most with 20.
+For up to 14 windows on a screen, it tries to rule out every nested split before it minimizes one. For more, it uses quick guesses and simulated annealing, which can miss a tight fit. Either way it has a fixed allowance of work, and says `not_found` if that wasn't enough to be sure. When three monitors' windows come to one screen with equal priorities, that happens on about one screen in seven with 14 windows, and on most with 20. A fit that needs new rows and has no pixel to spare is missed now and then with 14 windows, and more often than not from 16.
 
 If the old grid keeps every minimum size and the order, nothing is minimized. When there are a few windows too many, the top ranks still get the search that they would by themselves.
 
@@ -125,7 +139,7 @@ Annealing then picks among the splits that fit, so the result isn't always the l
 
 Last, each window that the search gave up on is shown if cutting one of the rectangles in two holds it, with both minimum sizes and the order. With `--wrap`, a cut may also give a wrapped layout, and has to on a screen that has gained a window. The windows that only it outranked then get their turn, and the rectangles are worked out again, until no such cut is left. All of this comes before `--align` moves the edges.
 
-`--wrap` has an allowance of its own, and likewise tries to rule out every wrapped layout of up to 14 windows. Beyond that, a window that stays minimized is usually `not_found`. With any number, it shows all that aren't too large whenever plain rows hold them. Those take the windows by their frames' left edges, in input order on a tie, start a new row whenever the next minimum width doesn't fit, and are each as tall as their largest minimum height. Wrapping usually adds less than half a second, and about a second and a half on the hardest screens.
+`--wrap` has an allowance of its own, and likewise tries to rule out every wrapped layout of up to 14 windows. Beyond that, a window that stays minimized is usually `not_found`. With any number, it shows all that aren't too large whenever plain rows hold them. Those take the windows by their frames' left edges, in input order on a tie, start a new row whenever the next minimum width doesn't fit, and are each as tall as their largest minimum height. Wrapping usually adds less than half a second, and about a second and a half on the hardest screens. That can double the time of a slow screen, and multiply that of a quick one.
 
 ## What's proved, checked and tested
 
