@@ -1,12 +1,13 @@
 // Shows windows that the search gave up on, by cutting a shown window's rectangle in two.
 //
 // This is quick and never gives up, so it goes last, on the rectangles that would be printed.
+import ./choice { Choice }
 import ./desktop { Window }
 import ./geometry { Axis, Rect }
 import ./layout { Layout }
 import ./scene { Scene }
 import ./seams { Tile }
-import ./search { Choice, candidates }
+import ./turns { candidates }
 
 // The tile at `host` keeps `rest`, and gives up `part`.
 data Cut { host: Size, rest: Rect, part: Rect }

@@ -1,31 +1,21 @@
 // Decides which of a screen's windows stay visible, and finds nested splits for them.
 import ./anneal
+import ./choice { Choice }
 import ./cutting
 import ./desktop { Window }
 import ./effort { Effort }
 import ./exhaustive
 import ./geometry { Rect }
-import ./layout { Layout, Tiling }
+import ./layout { Layout }
 import ./placement
 import ./scene { Scene }
-import ./sketch
+import ./sketch { guess_fit, steps_per_pane }
 import ./tree { Outcome, Tree }
+import ./turns { candidates }
 
 // What one screen may spend on finding fits, which comes to a few seconds. The head start may spend
 // about a third as much again, and the turns that follow a cut a fifth.
 const fitting_steps = 200_000_000
-
-// Roughly what it takes to set up a scene and try the quick guesses on it.
-pub const steps_per_pane = 100
-
-pub fn guess_fit(scene: Scene) -> Tree? {
-  traced = sketch.traced(scene)
-  if placement.fits(scene, traced) { return traced }
-  packed = sketch.packed(scene)
-  if placement.fits(scene, packed) { return packed }
-  grid = sketch.grid(scene)
-  if placement.fits(scene, grid) { grid } else { none }
-}
 
 // Tries the cheap ways first. `grown` is a tree that keeps the order, and may nearly fit.
 fn find_fit(scene: Scene, grown: Tree?, edit effort: Effort) -> Outcome {
@@ -40,34 +30,6 @@ fn find_fit(scene: Scene, grown: Tree?, edit effort: Effort) -> Outcome {
   outcome = effort.lend_half(loan => exhaustive.find_fit(scene, edit loan))
   if outcome is not :gave_up { return outcome }
   anneal.squeeze(scene, grown else sketch.packed(scene), edit effort)
-}
-
-// The windows to show, with a tree that fits them.
-pub data Choice { scene: Scene, tree: Tree }
-
-pub fn Choice.tiling(self) -> Tiling {
-  placement.tiling(@scene, @tree) else panic("a tree that was found has to fit")
-}
-
-pub fn Choice.least_disturbing(self) -> Tiling {
-  Choice { scene: @scene, tree: anneal.least_disturbing(@scene, @tree) }.tiling()
-}
-
-// Adds a window to the tree, wherever it overflows least. `larger` is the scene with that window.
-pub fn Choice.grown_by(self, index: Size, larger: Scene, edit effort: Effort) -> Tree? {
-  pane = larger.panes.find_where(each => each.window == index) else panic("it was just added")
-  anneal.with_pane(larger, @tree, pane, edit effort)
-}
-
-// Returns the windows that could be shown alone, from the highest priority down.
-pub fn candidates(area: Rect, windows: [Window]) -> List<Size> {
-  var indexes = List<Size>()
-  for index, window in windows {
-    if window.fits_in(area) { indexes.push(index) }
-  }
-
-  indexes.sort_with((a, b) => windows[a].priority > windows[b].priority)
-  indexes
 }
 
 type Attempt = fits(Choice) | no_room | gave_up
@@ -232,7 +194,7 @@ pub fn arrange(area: Rect, windows: [Window], steps: Size = fitting_steps) -> La
   }
 
   var ruled_out = List<Size>(), effort = Effort(steps / 5), round = 0
-  var tiling = choose(area, windows, steps, edit ruled_out).map(choice => choice.least_disturbing())
+  var tiling = choose(area, windows, steps, edit ruled_out).map(choice => choice.annealed_tiling())
   loop {
     invariant every index in ruled_out { add_window(index: index) returned :no_room }
 
@@ -242,7 +204,7 @@ pub fn arrange(area: Rect, windows: [Window], steps: Size = fitting_steps) -> La
     round += 1
     tiling = if round <= searching_rounds {
       take_turns(area, windows, gain.choice, gain.waiting, edit effort, edit ruled_out)
-        .map(choice => choice.least_disturbing())
+        .map(choice => choice.annealed_tiling())
     } else {
       gain.choice.tiling()
     }

@@ -1,6 +1,6 @@
 // Quick guesses at a tree for a scene. Any of them may turn out not to fit.
-import ./desktop { Window }
 import ./geometry { Axis }
+import ./placement
 import ./scene { Scene }
 import ./tree { Tree }
 
@@ -98,12 +98,11 @@ pub fn grid(scene: Scene) -> Tree {
 }
 
 // Fills rows like lines of text, by the frames' left edges. It's always in reading order and fits
-// the screen's width, but may be too tall. `windows` has all of the screen's.
-pub fn plain_rows(scene: Scene, windows: [Window]) -> Tree {
-  // The panes' own frames are scaled, which can make a tie of two edges that differed.
+// the screen's width, but may be too tall.
+fn plain_rows(scene: Scene) -> Tree {
   order = List
     .filled_by(scene.panes.size, pane => Size(pane))
-    .sorted_by(pane => (windows[scene.panes[pane].window].frame.x, scene.panes[pane].window))
+    .sorted_by(pane => (scene.panes[pane].frame.x, scene.panes[pane].window))
 
   var rows = List<List<Tree>>(), width_left = 0
   for pane in order {
@@ -117,4 +116,19 @@ pub fn plain_rows(scene: Scene, windows: [Window]) -> Tree {
   }
 
   joined(:down, rows.map(row => joined(:across, row)))
+}
+
+// Roughly what it takes to set up a scene and call `guess_fit`, in the steps that an Effort counts.
+pub const steps_per_pane = 100
+
+// Returns the first of the guesses that fits.
+pub fn guess_fit(scene: Scene) -> Tree? {
+  fitting(scene, traced(scene))
+    else fitting(scene, packed(scene))
+    else fitting(scene, grid(scene))
+    else if scene.is_wrapped { fitting(scene, plain_rows(scene)) } else { none }
+}
+
+fn fitting(scene: Scene, take tree: Tree) -> Tree? {
+  if placement.fits(scene, tree) { tree } else { none }
 }

@@ -1,13 +1,15 @@
 // Shows more of a screen's windows than a layout does, if wrapping them into rows makes room.
 import ./anneal
+import ./choice { Choice }
 import ./cutting
 import ./effort { Effort }
 import ./layout { Layout, Tiling, only_shows_more }
 import ./placement
 import ./scene { Scene }
-import ./search { Choice, candidates, steps_per_pane }
-import ./sketch
+import ./search
+import ./sketch { guess_fit, steps_per_pane }
 import ./tree { Outcome, Tree }
+import ./turns { candidates }
 import ./wrapped_fit
 
 // What one screen may spend on finding wrapped fits, which comes to a second or so. Guessing may
@@ -17,19 +19,13 @@ const wrapping_steps = 200_000_000
 // What it may then spend on drawing other trees to compare.
 const drawing_steps = 25_000_000
 
-fn guess_fit(scene: Scene, plain: Layout) -> Tree? {
-  if search.guess_fit(scene) is some(tree) { return tree }
-  rows = sketch.plain_rows(scene, plain.windows)
-  if placement.fits(scene, rows) { rows } else { none }
-}
-
 // Gains as many of the top ranks at once as a guess will hold. It tries them all first, whatever
 // that costs, so a fit that plain rows show is never missed.
 fn head_start(plain: Layout, shown: [Size], waiting: [Size]) -> Choice? {
   var choice: Choice? = none, fewest = 0, most = waiting.size, count = most
   while fewest < most {
     scene = Scene(plain.area, plain.windows, shown + waiting[..count], is_wrapped: true)
-    if guess_fit(scene, plain) is some(tree) {
+    if guess_fit(scene) is some(tree) {
       choice = Choice { scene, tree }
       fewest = count
     } else {
@@ -47,13 +43,7 @@ fn head_start(plain: Layout, shown: [Size], waiting: [Size]) -> Choice? {
 type Allowance { searching: Effort, guessing: Effort }
 
 // Looks for a fit for a scene, which has one more window than `choice`.
-fn fit_window(
-  index: Size,
-  scene: Scene,
-  choice: Choice?,
-  plain: Layout,
-  edit allowance: Allowance,
-) -> Outcome {
+fn fit_window(index: Size, scene: Scene, choice: Choice?, edit allowance: Allowance) -> Outcome {
   claim if result is :impossible {
     scene.is_plainly_overfull() or wrapped_fit.find returned :impossible
   }
@@ -66,7 +56,7 @@ fn fit_window(
   }
 
   if grown is some(tree) and placement.fits(scene, tree) { return :found(tree) }
-  if guess_fit(scene, plain) is some(tree) { return :found(tree) }
+  if guess_fit(scene) is some(tree) { return :found(tree) }
 
   outcome = wrapped_fit.find(scene, edit allowance.searching)
   if outcome is not :gave_up { return outcome }
@@ -96,7 +86,7 @@ fn take_turns(
   while not waiting.is_empty() and allowance.guessing.spend(steps_per_pane * kept.size) {
     index = waiting.remove(0)
     scene = Scene(plain.area, plain.windows, copy kept + [index], is_wrapped: true)
-    match fit_window(index, scene, choice, plain, edit allowance) {
+    match fit_window(index, scene, choice, edit allowance) {
       :found(tree) => {
         kept.push(index)
         choice = Choice { scene, tree }
@@ -132,13 +122,13 @@ fn gain(plain: Layout, steps: Size, edit ruled_out: List<Size>) -> Choice? {
 
 // Few changes to a tight tree keep the reading order, so annealing seldom gets from rows to
 // columns. It starts from the best of many trees instead.
-fn least_disturbing(choice: Choice) -> Tiling {
+fn redrawn_tiling(choice: Choice) -> Tiling {
   scene = choice.scene
   var effort = Effort(drawing_steps)
   trees = wrapped_fit.draw(scene, 500 * scene.panes.size, edit effort) + [choice.tree]
   tree = trees.min_by(each => anneal.disturbance_of(scene, each) else panic("each tree fits"))
     else panic("there's at least one tree")
-  Choice { scene, tree }.least_disturbing()
+  Choice { scene, tree }.annealed_tiling()
 }
 
 pub fn show_more(plain: Layout, steps: Size = wrapping_steps) -> Layout {
@@ -154,7 +144,7 @@ pub fn show_more(plain: Layout, steps: Size = wrapping_steps) -> Layout {
   }
 
   var ruled_out = List<Size>(), round = 0
-  var tiling = gain(plain, steps, edit ruled_out).map(least_disturbing)
+  var tiling = gain(plain, steps, edit ruled_out).map(redrawn_tiling)
   loop {
     invariant every index in ruled_out { fit_window(index: index) returned :impossible }
 
@@ -169,7 +159,7 @@ pub fn show_more(plain: Layout, steps: Size = wrapping_steps) -> Layout {
         cut.waiting,
         steps / 5,
         edit ruled_out,
-      ).map(least_disturbing)
+      ).map(redrawn_tiling)
     } else {
       cut.choice.tiling()
     }

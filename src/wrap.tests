@@ -97,7 +97,7 @@ test "it finds the least disturbing of all the wrapped trees of five snapped win
   }
 
   wrapped =
-    Layout(area, windows, [], :window(0)).wrapped([], least_disturbing(Choice { scene, tree }))
+    Layout(area, windows, [], :window(0)).wrapped([], redrawn_tiling(Choice { scene, tree }))
   cost = scene.panes.sum(pane => {
     :shown(rect) = wrapped.places[pane.window] else panic("they all fit")
     disturbance.of_window(pane.earlier, rect, area)
