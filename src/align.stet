@@ -13,12 +13,8 @@ pub fn edges(layout: Layout, step: Step) -> Layout {
   if step == 1 { return layout }
   tiling = layout.tiling else return layout
 
-  var shown = List<Size>()
-  for index, place in layout.places {
-    if place is :shown(_) { shown.push(index) }
-  }
-
-  scene = Scene(layout.area, layout.windows, shown, is_wrapped: not layout.gained.is_empty())
+  scene =
+    Scene(layout.area, layout.windows, layout.shown(), is_wrapped: not layout.gained.is_empty())
   rects = scene.members().map(index => {
     :shown(rect) = layout.places[index] else panic("the scene has just the shown windows")
     rect

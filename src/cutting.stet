@@ -4,9 +4,9 @@
 import ./choice { Choice }
 import ./desktop { Window }
 import ./geometry { Axis, Rect }
-import ./layout { Layout }
+import ./layout { Layout, Tile }
 import ./scene { Scene }
-import ./seams { Tile }
+import ./seams
 import ./turns { candidates }
 
 // The tile at `host` keeps `rest`, and gives up `part`.
@@ -92,11 +92,7 @@ pub data Gain { choice: Choice, waiting: List<Size> }
 // Returns none if no `not_found` window fits by a cut. With `is_wrapped`, a cut has to give a
 // wrapped layout.
 pub fn show_more(layout: Layout, is_wrapped: Bool) -> Gain? {
-  var board = Board { windows: layout.windows, tiles: [], is_wrapped }
-  for window, place in layout.places {
-    if place is :shown(rect) { board.tiles.push(Tile { window, rect }) }
-  }
-
+  var board = Board { windows: layout.windows, tiles: layout.tiles(), is_wrapped }
   shown_count = board.tiles.size
   var waiting = List<Size>(), is_any_left_out = false
   for index in candidates(layout.area, layout.windows) {

@@ -5,7 +5,7 @@
 import json { Json }
 import ./desktop { Window }
 import ./geometry { Axis, Rect }
-import ./layout { Place }
+import ./layout { Place, tiles_of }
 
 // Returns where an edge lands along one axis, once `low` to `high` is scaled to the area.
 fn scale_edge(edge: Int, low: Int, high: Int, area: Rect, axis: Axis) -> Int {
@@ -91,13 +91,9 @@ pub fn total(area: Rect, windows: [Window], rects: [Rect]) -> F64 {
 pub fn measure(area: Rect, windows: [Window], places: [Place]) -> Disturbance {
   require places.size == windows.size
 
-  var shown = List<Window>(), rects = List<Rect>()
-  for index, place in places {
-    :shown(rect) = place else continue
-    shown.push(windows[index])
-    rects.push(rect)
-  }
-
+  tiles = tiles_of(places)
+  shown = tiles.map(tile => windows[tile.window])
+  rects = tiles.map(tile => tile.rect)
   var pairs_out_of_order = 0, below_minimum = 0
   for i, window in shown {
     if not window.fits_in(rects[i]) { below_minimum += 1 }

@@ -16,6 +16,19 @@ pub table Reason | explanation: Str {
 
 pub type Place = shown(Rect) | minimized(Reason)
 
+// A shown window, by its index, with its rectangle.
+pub data Tile { window: Size, rect: Rect }
+
+// Returns the windows that are shown, in the order of the input.
+pub fn tiles_of(places: [Place]) -> List<Tile> {
+  var tiles = List<Tile>()
+  for window, place in places {
+    if place is :shown(rect) { tiles.push(Tile { window, rect }) }
+  }
+
+  tiles
+}
+
 spec fn holds(rect: Rect, x: Int, y: Int) -> Bool {
   rect.x <= x < rect.x + rect.width and rect.y <= y < rect.y + rect.height
 }
@@ -112,10 +125,9 @@ pub type Layout {
     }
   }
 
-// The rectangles of the windows that are shown, in the order of the input.
-pub fn Layout.rects(self) -> List<Rect> {
-  @places.filter_map(place => if place is :shown(rect) { some(rect) } else { none })
-}
+pub fn Layout.tiles(self) -> List<Tile> { tiles_of(@places) }
+pub fn Layout.shown(self) -> List<Size> { @tiles().map(tile => tile.window) }
+pub fn Layout.rects(self) -> List<Rect> { @tiles().map(tile => tile.rect) }
 
 // Gives each of the tiling's windows its part of the area.
 fn Tiling.show(self, area: Rect, edit places: List<Place>) {
@@ -395,6 +407,9 @@ fn is_aligned_from(earlier: Place, place: Place, step: Step) -> Bool {
 pub fn Layout.aligned(self, tiling: Tiling, step: Step) -> Layout {
   claim only_aligns(self, result, step)
 
+  // `show` only takes windows that aren't shown yet, which is how it catches a repeat. So the shown
+  // ones start out minimized, for a reason that's just a placeholder. If the tiling leaves one of
+  // them that way, the check below panics.
   var places =
     @places.map(place => if place is :shown(_) { Place.minimized(:not_found) } else { place })
   tiling.show(@area, edit places)

@@ -1,10 +1,7 @@
 // Finds the nested splits in rectangles that cover an area.
 import ./desktop { Window }
 import ./geometry { Axis, Rect }
-import ./layout { Tiling }
-
-// A shown window, by its index.
-pub data Tile { window: Size, rect: Rect }
+import ./layout { Tile, Tiling }
 
 // Returns how many of the tiles are before the most even seam. They're sorted along the axis.
 fn find_seam(tiles: [Tile], windows: [Window], axis: Axis, is_wrapped: Bool) -> Size? {
