@@ -7,7 +7,7 @@ import ./geometry { Axis, Rect }
 import ./layout { Layout, Tile }
 import ./scene { Scene }
 import ./seams
-import ./turns { candidates }
+import ./turns { Turns }
 
 // The tile at `host` keeps `rest`, and gives up `part`.
 data Cut { host: Size, rest: Rect, part: Rect }
@@ -86,31 +86,28 @@ fn Board.cut_in(edit self, index: Size) -> Bool {
   true
 }
 
-// `waiting` has the windows whose turn has come now, in order of rank.
-pub data Gain { choice: Choice, waiting: List<Size> }
+// `turns` has the windows that are still waiting for a search.
+pub data Gain { choice: Choice, turns: Turns }
 
 // Returns none if no `not_found` window fits by a cut. With `is_wrapped`, a cut has to give a
 // wrapped layout.
 pub fn show_more(layout: Layout, is_wrapped: Bool) -> Gain? {
   var board = Board { windows: layout.windows, tiles: layout.tiles(), is_wrapped }
   shown_count = board.tiles.size
-  var waiting = List<Size>(), is_any_left_out = false
-  for index in candidates(layout.area, layout.windows) {
-    match layout.places[index] {
-      :shown(_) => {}
-      :minimized(:not_found) => if not board.cut_in(index) { is_any_left_out = true }
-      :minimized(:no_room | :too_large) => is_any_left_out = true
-      :minimized(:outranked) => {
-        if is_any_left_out { break }
-
-        // None may go ahead of one that hasn't had its search.
-        if not waiting.is_empty() or not board.cut_in(index) { waiting.push(index) }
-      }
+  var turns = Turns.of_minimized(layout)
+  while turns.current() is some(index) {
+    place = layout.places[index]
+    if place is not :minimized(:no_room) and board.cut_in(index) {
+      turns.keep_first(1)
+    } else if place is :minimized(:outranked) {
+      break  // It hasn't had its search, so it can't be left out yet, and none may go ahead of it.
+    } else {
+      turns.leave_out_current()
     }
   }
 
   if board.tiles.size == shown_count { return none }
   scene = Scene(layout.area, layout.windows, board.tiles.map(tile => tile.window), is_wrapped)
   tiling = seams.tiling(board.tiles, layout.windows, is_wrapped) else panic("each cut is a split")
-  Gain { choice: Choice { scene, tree: scene.tree_of(tiling) }, waiting }
+  Gain { choice: Choice { scene, tree: scene.tree_of(tiling) }, turns }
 }

@@ -50,8 +50,9 @@ test "a cut can line up with a neighbor, to turn two columns into rows in readin
 
 // Returns the windows that are shown after cutting the first, and those whose turn has come.
 fn after_cutting(windows: [Window], ruled_out: [Size] = []) -> (List<Size>, List<Size>)? {
-  gain = try show_more(Layout(screen, windows, ruled_out, :window(0)), is_wrapped: false)
-  (gain.choice.scene.members().sorted(), gain.waiting)
+  layout = Layout(screen, windows, ruled_out, :window(0))
+  gain = try show_more(layout, is_wrapped: false)
+  (gain.choice.scene.members().sorted(), gain.turns.waiting)
 }
 
 fn small(priority: Int) -> Window { window(screen, 10, 10, priority) }

@@ -11,7 +11,7 @@ import ./placement
 import ./scene { Scene }
 import ./sketch { guess_fit, steps_per_pane }
 import ./tree { Outcome, Tree }
-import ./turns { candidates }
+import ./turns { Turns, ranks_ahead }
 
 // What one screen may spend on finding fits, which comes to a few seconds. The head start may spend
 // about a third as much again, and the turns that follow a cut a fifth.
@@ -118,13 +118,13 @@ fn head_start(area: Rect, windows: [Window], ranked: [Size], steps: Size) -> Cho
   none
 }
 
-// Keeps the waiting windows one at a time, and once one has found no room, only tries the others of
-// the same priority. It adds to `ruled_out` those that it shows there's no room for.
-fn take_turns(
+// Tries to add each waiting window to the choice. It adds to `ruled_out` those that it shows
+// there's no room for.
+fn add_waiting(
   area: Rect,
   windows: [Window],
   take choice: Choice?,
-  take waiting: List<Size>,
+  take turns: Turns,
   edit effort: Effort,
   edit ruled_out: List<Size>,
 ) -> Choice? {
@@ -132,53 +132,48 @@ fn take_turns(
     (old ruled_out).has(index) or add_window(index: index) returned :no_room
   }
 
-  while not waiting.is_empty() {
-    index = waiting.remove(0)
-    match add_window(area, windows, choice, index, waiting, edit effort) {
+  while turns.current() is some(index) {
+    match add_window(area, windows, choice, index, turns.waiting[1..], edit effort) {
       :fits(larger) => {
-        kept = Set.of(larger.scene.members())
-        waiting.retain(other => not kept.has(other))
+        turns.keep_all(larger.scene.members())  // Later windows may have come in as fillers.
         choice = larger
-        continue
       }
-      :no_room => ruled_out.push(index)
-      :gave_up => {}
+      :no_room => {
+        ruled_out.push(index)
+        turns.leave_out_current()
+      }
+      :gave_up => turns.leave_out_current()
     }
-
-    waiting.retain(other => windows[other].priority == windows[index].priority)
   }
 
   choice
 }
 
-// Keeps every candidate if it can, and otherwise gives each its turn.
+// Keeps all the windows at once if it can, and otherwise gives each its turn.
 fn choose(area: Rect, windows: [Window], steps: Size, edit ruled_out: List<Size>) -> Choice? {
   claim every index in ruled_out {
     (old ruled_out).has(index) or add_window(index: index) returned :no_room
   }
 
-  var waiting = candidates(area, windows), effort = Effort(steps)
-  if waiting.is_empty() { return none }
-  everything = Scene(area, windows, waiting)
+  var turns = Turns(area, windows), effort = Effort(steps)
+  if turns.waiting.is_empty() { return none }
+  everything = Scene(area, windows, turns.waiting)
   if find_fit(everything, none, edit effort) is :found(tree) {
     return Choice { scene: everything, tree }
   }
 
-  start = head_start(area, windows, waiting, steps)
-  waiting.remove_range(0, start?.scene.panes.size else 0)
-  take_turns(area, windows, start, waiting, edit effort, edit ruled_out)
+  start = head_start(area, windows, turns.waiting, steps)
+  turns.keep_first(start?.scene.panes.size else 0)
+  add_waiting(area, windows, start, turns, edit effort, edit ruled_out)
 }
 
 // A window that's shown late may fill the hole for which one of lower rank was ruled out. This says
 // whether one still has no room, now that `larger` has more windows than `layout` shows.
 fn stays_ruled_out(index: Size, layout: Layout, larger: Scene, edit effort: Effort) -> Bool {
-  windows = layout.windows
-  ahead = larger.members().filter(other => {
-    (windows[other].priority, index) > (windows[index].priority, other)
-  })
-
+  // Only those that rank ahead of it count. The others were open to it as fillers in its own turn.
+  ahead = larger.members().filter(other => ranks_ahead(layout.windows, other, index))
   ahead.all(other => layout.places[other] is :shown(_))
-    or is_beyond_help(Scene(layout.area, windows, ahead + [index]), edit effort)
+    or is_beyond_help(Scene(layout.area, layout.windows, ahead + [index]), edit effort)
 }
 
 // Each window that's cut in moves the others, which may make room for another cut. The first few
@@ -203,7 +198,7 @@ pub fn arrange(area: Rect, windows: [Window], steps: Size = fitting_steps) -> La
     ruled_out.retain(index => stays_ruled_out(index, layout, gain.choice.scene, edit effort))
     round += 1
     tiling = if round <= searching_rounds {
-      take_turns(area, windows, gain.choice, gain.waiting, edit effort, edit ruled_out)
+      add_waiting(area, windows, gain.choice, gain.turns, edit effort, edit ruled_out)
         .map(choice => choice.annealed_tiling())
     } else {
       gain.choice.tiling()

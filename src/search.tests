@@ -277,7 +277,7 @@ fn count_unsure(area: Rect, windows: [Window]) -> Int {
     var ruled_out = List<Size>()
     choice = choose(area, windows, steps, edit ruled_out) else panic("the first window fits")
     first_miss =
-      candidates(area, windows).first_where(index => not choice.scene.members().has(index))
+      Turns(area, windows).waiting.first_where(index => not choice.scene.members().has(index))
     if first_miss is some(index) {
       expect not ruled_out.has(index)
       unsure += 1

@@ -9,7 +9,7 @@ import ./scene { Scene }
 import ./search
 import ./sketch { guess_fit, steps_per_pane }
 import ./tree { Outcome, Tree }
-import ./turns { candidates }
+import ./turns { Turns }
 import ./wrapped_fit
 
 // What one screen may spend on finding wrapped fits, which comes to a second or so. Guessing may
@@ -21,10 +21,11 @@ const drawing_steps = 25_000_000
 
 // Gains as many of the top ranks at once as a guess will hold. It tries them all first, whatever
 // that costs, so a fit that plain rows show is never missed.
-fn head_start(plain: Layout, shown: [Size], waiting: [Size]) -> Choice? {
+fn head_start(plain: Layout, waiting: [Size]) -> Choice? {
+  shown = plain.shown()
   var choice: Choice? = none, fewest = 0, most = waiting.size, count = most
   while fewest < most {
-    scene = Scene(plain.area, plain.windows, shown + waiting[..count], is_wrapped: true)
+    scene = Scene(plain.area, plain.windows, shown[..] + waiting[..count], is_wrapped: true)
     if guess_fit(scene) is some(tree) {
       choice = Choice { scene, tree }
       fewest = count
@@ -65,16 +66,15 @@ fn fit_window(index: Size, scene: Scene, choice: Choice?, edit allowance: Allowa
   )
 }
 
-// Tries the waiting windows one at a time, after those that are kept. It adds to `ruled_out` those
-// that it shows there's no room for.
+// Tries to add each waiting window to the choice, or if there's none yet, to those that `plain`
+// shows. It adds to `ruled_out` those that it shows there's no room for.
 //
 // A wrapped layout is still one if a window leaves it. So unlike in a plain layout, later windows
 // can never help one to fit.
-fn take_turns(
+fn gain_waiting(
   plain: Layout,
-  take kept: List<Size>,
   take choice: Choice?,
-  take waiting: List<Size>,
+  take turns: Turns,
   steps: Size,
   edit ruled_out: List<Size>,
 ) -> Choice? {
@@ -83,20 +83,21 @@ fn take_turns(
   }
 
   var allowance = Allowance { searching: Effort(steps), guessing: Effort(steps / 5) }
-  while not waiting.is_empty() and allowance.guessing.spend(steps_per_pane * kept.size) {
-    index = waiting.remove(0)
+  var kept = choice?.scene.members() else plain.shown()
+  while turns.current() is some(index) and allowance.guessing.spend(steps_per_pane * kept.size) {
     scene = Scene(plain.area, plain.windows, copy kept + [index], is_wrapped: true)
     match fit_window(index, scene, choice, edit allowance) {
       :found(tree) => {
+        turns.keep_first(1)
         kept.push(index)
         choice = Choice { scene, tree }
-        continue
       }
-      :impossible => ruled_out.push(index)
-      :gave_up => {}
+      :impossible => {
+        ruled_out.push(index)
+        turns.leave_out_current()
+      }
+      :gave_up => turns.leave_out_current()
     }
-
-    waiting.retain(other => plain.windows[other].priority == plain.windows[index].priority)
   }
 
   choice
@@ -108,16 +109,10 @@ fn gain(plain: Layout, steps: Size, edit ruled_out: List<Size>) -> Choice? {
     (old ruled_out).has(index) or fit_window(index: index) returned :impossible
   }
 
-  ranked = candidates(plain.area, plain.windows)
-  var kept = ranked.filter(index => plain.places[index] is :shown(_))
-  var waiting = ranked.filter(index => plain.places[index] is :minimized(_))
-  choice = head_start(plain, kept, waiting)
-  if choice is some(start) {
-    waiting.remove_range(0, start.scene.panes.size - kept.size)
-    kept = start.scene.members()
-  }
-
-  take_turns(plain, kept, choice, waiting, steps, edit ruled_out)
+  var turns = Turns.of_minimized(plain)
+  choice = head_start(plain, turns.waiting)
+  if choice is some(start) { turns.keep_all(start.scene.members()) }
+  gain_waiting(plain, choice, turns, steps, edit ruled_out)
 }
 
 // Few changes to a tight tree keep the reading order, so annealing seldom gets from rows to
@@ -152,14 +147,7 @@ pub fn show_more(plain: Layout, steps: Size = wrapping_steps) -> Layout {
     cut = cutting.show_more(layout, is_wrapped: true) else return layout
     round += 1
     tiling = if round <= search.searching_rounds {
-      take_turns(
-        plain,
-        cut.choice.scene.members(),
-        cut.choice,
-        cut.waiting,
-        steps / 5,
-        edit ruled_out,
-      ).map(redrawn_tiling)
+      gain_waiting(plain, cut.choice, cut.turns, steps / 5, edit ruled_out).map(redrawn_tiling)
     } else {
       cut.choice.tiling()
     }
