@@ -4,7 +4,7 @@
 import ./choice { Choice }
 import ./desktop { Window }
 import ./geometry { Axis, Rect }
-import ./layout { Layout, Tile }
+import ./layout { Layout, Tile, Tiling }
 import ./scene { Scene }
 import ./seams
 import ./turns { Turns }
@@ -86,12 +86,12 @@ fn Board.cut_in(edit self, index: Size) -> Bool {
   true
 }
 
-// `turns` has the windows that are still waiting for a search.
-pub data Gain { choice: Choice, turns: Turns }
+// What came of one round of cutting. `choice` has the windows that were shown and those that were
+// cut in, and `turns` has those that are still waiting for a search.
+pub data Round { choice: Choice, turns: Turns, number: Int }
 
-// Returns none if no `not_found` window fits by a cut. With `is_wrapped`, a cut has to give a
-// wrapped layout.
-pub fn show_more(layout: Layout, is_wrapped: Bool) -> Gain? {
+// Returns none if no `not_found` window fits by a cut.
+fn cut_round(layout: Layout, is_wrapped: Bool, number: Int = 1) -> Round? {
   var board = Board { windows: layout.windows, tiles: layout.tiles(), is_wrapped }
   shown_count = board.tiles.size
   var turns = Turns.of_minimized(layout)
@@ -109,5 +109,36 @@ pub fn show_more(layout: Layout, is_wrapped: Bool) -> Gain? {
   if board.tiles.size == shown_count { return none }
   scene = Scene(layout.area, layout.windows, board.tiles.map(tile => tile.window), is_wrapped)
   tiling = seams.tiling(board.tiles, layout.windows, is_wrapped) else panic("each cut is a split")
-  Gain { choice: Choice { scene, tree: scene.tree_of(tiling) }, turns }
+  Round { choice: Choice { scene, tree: scene.tree_of(tiling) }, turns, number }
+}
+
+// Rounds after these only cut, to keep the time down.
+const searching_rounds = 2
+
+// Returns the splits that a round ends with. `search` has to give the waiting windows their turns
+// and anneal the result, and is only called in the first rounds.
+pub fn Round.tiling(self, search: fn(Choice, Turns) -> Tiling?) -> Tiling? {
+  if @number <= searching_rounds { search(@choice, @turns) } else { @choice.tiling() }
+}
+
+// Cuts windows into a search's tiling until no cut is left. That can take several rounds, since
+// each moves the other windows, which may make room for another cut. With `is_wrapped`, a cut has
+// to give a wrapped layout.
+//
+// `lay_out` makes a layout from the windows that are ruled out and a tiling. `follow_up` is given a
+// layout and the round that cut it. It returns the next tiling, and may change what's ruled out.
+pub fn in_rounds(
+  take tiling: Tiling?,
+  edit ruled_out: List<Size>,
+  is_wrapped: Bool,
+  lay_out: fn([Size], Tiling?) -> Layout,
+  follow_up: fn(Layout, Round, edit List<Size>) -> Tiling?,
+) -> Layout {
+  var number = 1
+  loop {
+    layout = lay_out(ruled_out, tiling)
+    round = cut_round(layout, is_wrapped, number) else return layout
+    tiling = follow_up(layout, round, edit ruled_out)
+    number += 1
+  }
 }

@@ -19,12 +19,12 @@ test "a cut is found just where the model finds one, and gives splits that fit" 
     windows.push(window(frame, rng.between(1, 3), rng.between(1, 3)))
 
     layout = Layout(area, windows, [], tiling)
-    gains = [false, true].map(is_wrapped => show_more(layout, is_wrapped))
-    expect (gains[0] is none) == (model.needlessly_not_found(layout, may_wrap: false) is none)
-    expect gains.all(gain => gain is none)
+    rounds = [false, true].map(is_wrapped => cut_round(layout, is_wrapped))
+    expect (rounds[0] is none) == (model.needlessly_not_found(layout, may_wrap: false) is none)
+    expect rounds.all(round => round is none)
       == (model.needlessly_not_found(layout, may_wrap: true) is none)
-    expect gains.all(
-      gain => gain is not some(cut) or placement.fits(cut.choice.scene, cut.choice.tree)
+    expect rounds.all(
+      round => round is not some(cut) or placement.fits(cut.choice.scene, cut.choice.tree)
     )
   }
 }
@@ -39,8 +39,8 @@ test "a cut can line up with a neighbor, to turn two columns into rows in readin
   ]
   columns = Tiling.split(:across, 50, :split(:down, 30, :window(0), :window(1)), :window(2))
   layout = Layout(screen, windows, [], columns)
-  expect show_more(layout, is_wrapped: false) is none
-  expect show_more(layout, is_wrapped: true).map(gain => gain.choice.tiling()) == :split(
+  expect cut_round(layout, is_wrapped: false) is none
+  expect cut_round(layout, is_wrapped: true).map(round => round.choice.tiling()) == :split(
     :down,
     30,
     :split(:across, 50, :window(0), :window(3)),
@@ -51,8 +51,8 @@ test "a cut can line up with a neighbor, to turn two columns into rows in readin
 // Returns the windows that are shown after cutting the first, and those whose turn has come.
 fn after_cutting(windows: [Window], ruled_out: [Size] = []) -> (List<Size>, List<Size>)? {
   layout = Layout(screen, windows, ruled_out, :window(0))
-  gain = try show_more(layout, is_wrapped: false)
-  (gain.choice.scene.members().sorted(), gain.turns.waiting)
+  round = try cut_round(layout, is_wrapped: false)
+  (round.choice.scene.members().sorted(), round.turns.waiting)
 }
 
 fn small(priority: Int) -> Window { window(screen, 10, 10, priority) }

@@ -171,11 +171,19 @@ fn may_pair(
   }
 }
 
-fn may_minimize(area: Rect, windows: [Window], places: [Place], i: Size) -> Bool {
-  require i < windows.size and places.size == windows.size
+// A window that fits the screen may only give way to one that ranks ahead of it. This is a check on
+// the search, so it spells out the ranking and doesn't share turns.ranks_ahead.
+fn may_minimize(area: Rect, windows: [Window], places: [Place], index: Size) -> Bool {
+  require index < windows.size and places.size == windows.size
 
-  not windows[i].fits_in(area) or any j in 0..windows.size {
-    places[j] is :shown(_) and (windows[j].priority, i) > (windows[i].priority, j)
+  window = windows[index]
+  not window.fits_in(area) or any other_index, other in windows {
+    places[other_index] is :shown(_)
+      and if other.priority == window.priority {
+        other_index < index
+      } else {
+        other.priority > window.priority
+      }
   }
 }
 

@@ -6,15 +6,14 @@ import ./desktop { Window }
 import ./effort { Effort }
 import ./exhaustive
 import ./geometry { Rect }
-import ./layout { Layout }
+import ./layout { Layout, Tiling }
 import ./placement
 import ./scene { Scene }
 import ./sketch { guess_fit, steps_per_pane }
 import ./tree { Outcome, Tree }
 import ./turns { Turns, ranks_ahead }
 
-// What one screen may spend on finding fits, which comes to a few seconds. The head start may spend
-// about a third as much again, and the turns that follow a cut a fifth.
+// What one screen may spend on finding fits, which comes to a few seconds.
 const fitting_steps = 200_000_000
 
 // Tries the cheap ways first. `grown` is a tree that keeps the order, and may nearly fit.
@@ -98,6 +97,8 @@ fn add_window(
 // Leaves off the lowest ranks until it finds a fit for the rest. A screen that was full before more
 // windows came is easier to fit whole than a window at a time, as each step would have holes.
 fn head_start(area: Rect, windows: [Window], ranked: [Size], steps: Size) -> Choice? {
+  // These come on top of `steps`, so a head start that fails takes nothing from the turns. A 200th
+  // of `fitting_steps` pays for guesses at 10,000 panes in all, and a third for about 11 squeezes.
   var guessing = Effort(steps / 200), squeezing = Effort(steps / 3)
   counts = List.filled_by(ranked.size - 1, rank => rank + 1)
   most =
@@ -170,38 +171,54 @@ fn choose(area: Rect, windows: [Window], steps: Size, edit ruled_out: List<Size>
 // A window that's shown late may fill the hole for which one of lower rank was ruled out. This says
 // whether one still has no room, now that `larger` has more windows than `layout` shows.
 fn stays_ruled_out(index: Size, layout: Layout, larger: Scene, edit effort: Effort) -> Bool {
-  // Only those that rank ahead of it count. The others were open to it as fillers in its own turn.
+  // `no_room` speaks of the windows that were kept ahead of it, so only a new one there matters.
   ahead = larger.members().filter(other => ranks_ahead(layout.windows, other, index))
   ahead.all(other => layout.places[other] is :shown(_))
     or is_beyond_help(Scene(layout.area, layout.windows, ahead + [index]), edit effort)
 }
 
-// Each window that's cut in moves the others, which may make room for another cut. The first few
-// rounds of that also search and anneal again. Any more only cut, to keep the time down.
-pub const searching_rounds = 2
+// Makes a layout of what the search found, with any other windows that cuts have room for.
+fn add_by_cuts(
+  area: Rect,
+  windows: [Window],
+  found: Tiling?,
+  steps: Size,
+  edit ruled_out: List<Size>,
+) -> Layout {
+  claim result.area == area and result.windows == windows and result.gained.is_empty()
+  claim every index in ruled_out {
+    (old ruled_out).has(index) or add_window(index: index) returned :no_room
+  }
+
+  claim every index in 0..windows.size {
+    if result.places[index] is :minimized(:no_room) { ruled_out.has(index) }
+  }
+
+  // The turns that follow the cuts share a fifth as much again, so they add little to the time.
+  var effort = Effort(steps / 5)
+  cutting.in_rounds(
+    found,
+    edit ruled_out,
+    is_wrapped: false,
+    lay_out: (no_room, tiling) => Layout(area, windows, no_room, tiling),
+    follow_up: (layout, round, no_room) => {
+      no_room.retain(index => stays_ruled_out(index, layout, round.choice.scene, edit effort))
+      round.tiling((cut, turns) => {
+        add_waiting(area, windows, cut, turns, edit effort, edit no_room)?.annealed_tiling()
+      })
+    },
+  )
+}
 
 pub fn arrange(area: Rect, windows: [Window], steps: Size = fitting_steps) -> Layout {
-  claim result.area == area and result.windows == windows
+  claim result.area == area and result.windows == windows and result.gained.is_empty()
 
   // A window is only said to have no room if the search for it came to that answer.
   claim every index in 0..windows.size {
     if result.places[index] is :minimized(:no_room) { add_window(index: index) returned :no_room }
   }
 
-  var ruled_out = List<Size>(), effort = Effort(steps / 5), round = 0
-  var tiling = choose(area, windows, steps, edit ruled_out).map(choice => choice.annealed_tiling())
-  loop {
-    invariant every index in ruled_out { add_window(index: index) returned :no_room }
-
-    layout = Layout(area, windows, ruled_out, tiling)
-    gain = cutting.show_more(layout, is_wrapped: false) else return layout
-    ruled_out.retain(index => stays_ruled_out(index, layout, gain.choice.scene, edit effort))
-    round += 1
-    tiling = if round <= searching_rounds {
-      add_waiting(area, windows, gain.choice, gain.turns, edit effort, edit ruled_out)
-        .map(choice => choice.annealed_tiling())
-    } else {
-      gain.choice.tiling()
-    }
-  }
+  var ruled_out = List<Size>()
+  choice = choose(area, windows, steps, edit ruled_out)
+  add_by_cuts(area, windows, choice?.annealed_tiling(), steps, edit ruled_out)
 }

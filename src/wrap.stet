@@ -6,14 +6,12 @@ import ./effort { Effort }
 import ./layout { Layout, Tiling, only_shows_more }
 import ./placement
 import ./scene { Scene }
-import ./search
 import ./sketch { guess_fit, steps_per_pane }
 import ./tree { Outcome, Tree }
 import ./turns { Turns }
 import ./wrapped_fit
 
-// What one screen may spend on finding wrapped fits, which comes to a second or so. Guessing may
-// spend a fifth as much again. Each round of turns that follows a cut gets a fifth of both.
+// What one screen may spend on finding wrapped fits, which comes to a second or so.
 const wrapping_steps = 200_000_000
 
 // What it may then spend on drawing other trees to compare.
@@ -42,6 +40,11 @@ fn head_start(plain: Layout, waiting: [Size]) -> Choice? {
 // Guessing has its own allowance, so an easy fit is still found after the searches have used
 // theirs.
 type Allowance { searching: Effort, guessing: Effort }
+
+// A guess costs far less than a search, so a fifth as much is enough for those.
+fn Allowance.new(steps: Size) -> Allowance {
+  Allowance { searching: Effort(steps), guessing: Effort(steps / 5) }
+}
 
 // Looks for a fit for a scene, which has one more window than `choice`.
 fn fit_window(index: Size, scene: Scene, choice: Choice?, edit allowance: Allowance) -> Outcome {
@@ -82,7 +85,7 @@ fn gain_waiting(
     (old ruled_out).has(index) or fit_window(index: index) returned :impossible
   }
 
-  var allowance = Allowance { searching: Effort(steps), guessing: Effort(steps / 5) }
+  var allowance = Allowance(steps)
   var kept = choice?.scene.members() else plain.shown()
   while turns.current() is some(index) and allowance.guessing.spend(steps_per_pane * kept.size) {
     scene = Scene(plain.area, plain.windows, copy kept + [index], is_wrapped: true)
@@ -126,6 +129,32 @@ fn redrawn_tiling(choice: Choice) -> Tiling {
   Choice { scene, tree }.annealed_tiling()
 }
 
+// Makes a layout of what wrapping gained, with any other windows that cuts have room for.
+fn gain_by_cuts(plain: Layout, found: Tiling?, steps: Size, edit ruled_out: List<Size>) -> Layout {
+  claim only_shows_more(plain, result)
+  claim every index in ruled_out {
+    (old ruled_out).has(index) or fit_window(index: index) returned :impossible
+  }
+
+  claim every index in 0..plain.windows.size {
+    if result.places[index] is :minimized(:no_room) {
+      ruled_out.has(index) and plain.places[index] is not :minimized(:not_found)
+    }
+  }
+
+  // The turns of each round get a fifth as much again, so they add little to the time.
+  steps_per_round = steps / 5
+  cutting.in_rounds(
+    found,
+    edit ruled_out,
+    is_wrapped: true,
+    lay_out: (no_room, tiling) => plain.wrapped(no_room, tiling),
+    follow_up: (_, round, no_room) => round.tiling((cut, turns) => {
+      gain_waiting(plain, cut, turns, steps_per_round, edit no_room).map(redrawn_tiling)
+    }),
+  )
+}
+
 pub fn show_more(plain: Layout, steps: Size = wrapping_steps) -> Layout {
   claim only_shows_more(plain, result)
 
@@ -138,18 +167,7 @@ pub fn show_more(plain: Layout, steps: Size = wrapping_steps) -> Layout {
     }
   }
 
-  var ruled_out = List<Size>(), round = 0
-  var tiling = gain(plain, steps, edit ruled_out).map(redrawn_tiling)
-  loop {
-    invariant every index in ruled_out { fit_window(index: index) returned :impossible }
-
-    layout = plain.wrapped(ruled_out, tiling)
-    cut = cutting.show_more(layout, is_wrapped: true) else return layout
-    round += 1
-    tiling = if round <= search.searching_rounds {
-      gain_waiting(plain, cut.choice, cut.turns, steps / 5, edit ruled_out).map(redrawn_tiling)
-    } else {
-      cut.choice.tiling()
-    }
-  }
+  var ruled_out = List<Size>()
+  choice = gain(plain, steps, edit ruled_out)
+  gain_by_cuts(plain, choice.map(redrawn_tiling), steps, edit ruled_out)
 }
