@@ -5,6 +5,7 @@ import ./geometry { Step }
 import ./layout { Layout, only_aligns }
 import ./placement
 import ./scene { Scene }
+import ./tilings
 
 pub fn edges(layout: Layout, step: Step) -> Layout {
   claim only_aligns(layout, result, step)
@@ -15,10 +16,7 @@ pub fn edges(layout: Layout, step: Step) -> Layout {
 
   scene =
     Scene(layout.area, layout.windows, layout.shown(), is_wrapped: not layout.gained.is_empty())
-  rects = scene.members().map(index => {
-    :shown(rect) = layout.places[index] else panic("the scene has just the shown windows")
-    rect
-  })
-
-  layout.aligned(placement.aligned_tiling(scene, scene.tree_of(tiling), rects, step), step)
+  tree = tilings.to_tree(scene, tiling)
+  rects = placement.aligned_rects(scene, tree, tilings.pane_rects(scene, layout.tiles()), step)
+  layout.aligned(tilings.from_tree(scene, tree, rects), step)
 }

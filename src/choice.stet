@@ -4,13 +4,15 @@ import ./effort { Effort }
 import ./layout { Tiling }
 import ./placement
 import ./scene { Scene }
+import ./tilings
 import ./tree { Tree }
 
 pub data Choice { scene: Scene, tree: Tree }
 
 // Places the tree as it is.
 pub fn Choice.tiling(self) -> Tiling {
-  placement.tiling(@scene, @tree) else panic("a tree that was found has to fit")
+  rects = placement.place(@scene, @tree) else panic("a tree that was found has to fit")
+  tilings.from_tree(@scene, @tree, rects)
 }
 
 // Places the least disturbing tree that annealing can get to from this one.

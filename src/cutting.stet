@@ -6,7 +6,7 @@ import ./desktop { Window }
 import ./geometry { Axis, Rect }
 import ./layout { Layout, Tile, Tiling }
 import ./scene { Scene }
-import ./seams
+import ./tilings
 import ./turns { Turns }
 
 // The tile at `host` keeps `rest`, and gives up `part`.
@@ -35,7 +35,8 @@ fn Board.allows(self, cut: Cut, index: Size) -> Bool {
     if not @may_stand(other, rect, window, cut.part) { return false }
   }
 
-  not @is_wrapped or seams.tiling(@tiles_after(cut, index), @windows, is_wrapped: true) is not none
+  not @is_wrapped
+    or tilings.from_tiles(@tiles_after(cut, index), @windows, is_wrapped: true) is not none
 }
 
 // Returns the lengths that are worth trying for a cut's first part, from `least` to `most`. The
@@ -108,8 +109,9 @@ fn cut_round(layout: Layout, is_wrapped: Bool, number: Int = 1) -> Round? {
 
   if board.tiles.size == shown_count { return none }
   scene = Scene(layout.area, layout.windows, board.tiles.map(tile => tile.window), is_wrapped)
-  tiling = seams.tiling(board.tiles, layout.windows, is_wrapped) else panic("each cut is a split")
-  Round { choice: Choice { scene, tree: scene.tree_of(tiling) }, turns, number }
+  tiling =
+    tilings.from_tiles(board.tiles, layout.windows, is_wrapped) else panic("each cut is a split")
+  Round { choice: Choice { scene, tree: tilings.to_tree(scene, tiling) }, turns, number }
 }
 
 // Rounds after these only cut, to keep the time down.

@@ -3,9 +3,9 @@ import ./desktop { Window }
 import ./disturbance
 import ./geometry { Rect }
 import ./layout { Layout, Tiling }
-import ./placement
 import ./scene { Scene }
 import ./sketch
+import ./tilings
 
 spec fn breaks_no_rule(cells: [Rect], layout: Layout) -> Bool {
   cells.size == layout.windows.size and every i, window in layout.windows {
@@ -37,9 +37,13 @@ fn keeps_rules(cells: [Rect], windows: [Window]) -> Bool {
   }
 }
 
+// The C module only gives its cells, so this takes their splits from sketch.old_grid_rows. That
+// only works while it makes the same rows as legacy/grid.c, and `unless_beaten` panics otherwise.
+// tilings.from_tiles wouldn't do: it takes a full grid for columns, and --align would then move
+// other edges together.
 fn as_tiling(cells: [Rect], layout: Layout) -> Tiling {
   scene = Scene(layout.area, layout.windows, List.filled_by(cells.size, index => Size(index)))
-  placement.tiling_at(scene, sketch.grid(scene), scene.members().map(index => cells[index]))
+  tilings.from_tree(scene, sketch.old_grid_rows(scene), scene.members().map(index => cells[index]))
 }
 
 // Returns the layout, or the cells in its place if they break no rule and do better.

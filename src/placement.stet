@@ -1,7 +1,6 @@
 // Chooses where a tree's splits go. Panes keep their earlier proportions, as far as their minimum
 // sizes and their order allow.
 import ./geometry { Axis, Rect, Step }
-import ./layout { Tiling }
 import ./scene { Scene }
 import ./sharing
 import ./snap
@@ -161,34 +160,10 @@ pub fn least_length(scene: Scene, tree: Tree, axis: Axis) -> Int? {
   enough - latest[start_line]
 }
 
-// Also returns the width and the height that the tiling takes.
-fn tiling_from(scene: Scene, tree: Tree, rects: [Rect]) -> (Tiling, Int, Int) {
-  match tree {
-    :leaf(pane) => (:window(scene.panes[pane].window), rects[pane].width, rects[pane].height)
-    :split(axis, first_tree, second_tree) => {
-      (first, width, height) = tiling_from(scene, first_tree, rects)
-      (second, more_width, more_height) = tiling_from(scene, second_tree, rects)
-      match axis {
-        :across => (:split(axis, width, first, second), width + more_width, height)
-        :down => (:split(axis, height, first, second), width, height + more_height)
-      }
-    }
-  }
-}
-
-// `rects` has each pane's rectangle, in splits of this tree.
-pub fn tiling_at(scene: Scene, tree: Tree, rects: [Rect]) -> Tiling {
-  tiling_from(scene, tree, rects).0
-}
-
-pub fn tiling(scene: Scene, tree: Tree) -> Tiling? {
-  tiling_at(scene, tree, try place(scene, tree))
-}
-
 // `rects` has each pane's rectangle, in splits of this tree that keep the minimum sizes and the
 // order.
-pub fn aligned_tiling(scene: Scene, tree: Tree, rects: [Rect], step: Step) -> Tiling {
+pub fn aligned_rects(scene: Scene, tree: Tree, rects: [Rect], step: Step) -> List<Rect> {
   rows = Outline(scene, tree, :down).aligned_spans(scene.area, rects, step)
   columns = Outline(scene, tree, :across).aligned_spans(scene.area, rects, step)
-  tiling_at(scene, tree, rects_from(columns, rows))
+  rects_from(columns, rows)
 }

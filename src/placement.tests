@@ -47,11 +47,6 @@ test "a split in one row pushes a split in another, to keep the order" {
   expect place(bricks(50, 51), rows) is none
 }
 
-test "a tiling has the splits' positions, and the windows' own indexes" {
-  scene = scene_of(screen, [window(Rect(30, 0, 10, 9)), window(Rect(0, 0, 30, 9))])
-  expect tiling(scene, row(0, 1)) == :split(:across, 75, :window(1), :window(0))
-}
-
 test "a wrapped pair can be side by side or stacked, but not swapped" {
   windows = [window(Rect(0, 0, 300, 9)), window(Rect(900, 0, 100, 9))]
   scene = scene_of(screen, windows, is_wrapped: true)

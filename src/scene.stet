@@ -2,8 +2,6 @@
 import ./desktop { Pixels, Window }
 import ./disturbance
 import ./geometry { Axis, Rect }
-import ./layout { Tiling }
-import ./tree { Tree }
 
 pub data Pane {
   window: Size,  // Its index among all of the screen's windows.
@@ -50,22 +48,6 @@ pub fn Scene.new(area: Rect, windows: [Window], chosen: [Size], is_wrapped: Bool
 
 // Returns the panes' indexes among all of the screen's windows.
 pub fn Scene.members(self) -> List<Size> { @panes.map(pane => pane.window) }
-
-// `panes` has each shown window's index in the scene.
-fn tree_from(tiling: Tiling, panes: Map<Size, Size>) -> Tree {
-  match tiling {
-    :window(index) => :leaf(panes.get(index) else panic("a tiling's windows are shown"))
-    :split(axis, _, first, second) =>
-      :split(axis, tree_from(first, panes), tree_from(second, panes))
-  }
-}
-
-// `tiling` has to show just the scene's windows.
-pub fn Scene.tree_of(self, tiling: Tiling) -> Tree {
-  var panes = Map<Size, Size>()
-  for index, pane in @panes { panes[pane.window] = index }
-  tree_from(tiling, panes)
-}
 
 // A chain is a series of panes, each of which was left of the next. Returns for each pane the
 // greatest total of a chain that ends with it.

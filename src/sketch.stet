@@ -87,7 +87,9 @@ pub fn packed(scene: Scene) -> Tree {
 
 // The rows of the old module's grid. If its equal cells keep the minimum sizes and the order, this
 // fits, so no window is minimized that the old module would have had room for.
-pub fn grid(scene: Scene) -> Tree {
+//
+// This has to repeat the rows of `cell` in legacy/grid.c, since old_grid.as_tiling relies on that.
+pub fn old_grid_rows(scene: Scene) -> Tree {
   leaves = List
     .filled_by(scene.panes.size, pane => Size(pane))
     .sorted_by(pane => scene.panes[pane].window)
@@ -125,7 +127,7 @@ pub const steps_per_pane = 100
 pub fn guess_fit(scene: Scene) -> Tree? {
   fitting(scene, traced(scene))
     else fitting(scene, packed(scene))
-    else fitting(scene, grid(scene))
+    else fitting(scene, old_grid_rows(scene))
     else if scene.is_wrapped { fitting(scene, plain_rows(scene)) } else { none }
 }
 
