@@ -1,0 +1,78 @@
+// A tree as seen along one axis: the lines that its panes lie between, and the gaps that those have
+// to keep. Placing and aligning each choose positions for these lines.
+import ./geometry { Axis, Rect }
+import ./scene { Scene }
+import ./spacing { Line, Spacing, end_line, start_line }
+import ./tree { Tree }
+
+// A split, at `line`, of what lies between two other lines. `first` and `second` are the lengths
+// that its parts had earlier.
+pub data Split { line: Line, start: Line, end: Line, first: Int, second: Int }
+
+pub type Outline {
+  pub readonly axis: Axis,
+  pub readonly spacing: Spacing,
+  pub readonly splits: List<Split>,        // Each comes after those inside it.
+  pub readonly edges: List<(Line, Line)>,  // Each pane's two lines.
+}
+
+// A wrapped scene's order is kept by the tree itself, wherever its splits go.
+fn needs_fences(scene: Scene, axis: Axis) -> Bool {
+  axis is :across and not scene.is_wrapped and scene.has_order
+}
+
+pub fn Outline.new(scene: Scene, tree: Tree, axis: Axis) -> Outline {
+  var outline = Outline {
+    axis,
+    spacing: if needs_fences(scene, axis) { Spacing.with_fences(scene) } else { Spacing() },
+    splits: [],
+    edges: List.filled(scene.panes.size, (start_line, end_line)),
+  }
+
+  _ = outline.add(scene, tree, start_line, end_line)
+  outline
+}
+
+// Returns the length that the tree had earlier.
+fn Outline.add(edit self, scene: Scene, tree: Tree, start: Line, end: Line) -> Int {
+  match tree {
+    :leaf(index) => {
+      pane = scene.panes[index]
+      @edges[index] = (start, end)
+      @spacing.keep_apart(start, end, pane.minimum(@axis), pane.frame.length(@axis))
+      if needs_fences(scene, @axis) { @spacing.keep_in_order(scene, index, start, end) }
+      max(pane.earlier.length(@axis), 1)
+    }
+    :split(axis, first_tree, second_tree) if axis == @axis => {
+      line = @spacing.add_line()
+      first = @add(scene, first_tree, start, line)
+      second = @add(scene, second_tree, line, end)
+      @splits.push(Split { line, start, end, first, second })
+      first + second
+    }
+    :split(_, first_tree, second_tree) => {
+      first = @add(scene, first_tree, start, end)
+      second = @add(scene, second_tree, start, end)
+      max(first, second)
+    }
+  }
+}
+
+// Returns the furthest that each line can be from the start, or none if they don't fit.
+pub fn Outline.latest(self, area: Rect) -> List<Int>? { @spacing.latest(area.length(@axis)) }
+
+// Where a pane lies along one axis.
+pub data Span { start: Int, length: Int }
+
+// Returns each pane's span, given how far each line is from `origin`.
+pub fn Outline.spans(self, positions: [Int], origin: Int = 0) -> List<Span> {
+  @edges.map(((start, end)) => {
+    Span { start: origin + positions[start], length: positions[end] - positions[start] }
+  })
+}
+
+pub fn rects_from(across: [Span], down: [Span]) -> List<Rect> {
+  List.filled_by(down.size, pane => {
+    Rect(across[pane].start, down[pane].start, across[pane].length, down[pane].length)
+  })
+}
