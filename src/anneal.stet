@@ -53,7 +53,7 @@ pub fn disturbance_of(scene: Scene, tree: Tree) -> F64? {
   rects = try placement.place(scene, tree)
   var sum = 0.0
   for index, pane in scene.panes {
-    sum += disturbance.of_window(pane.earlier, rects[index], scene.area)
+    sum += disturbance.of_window(pane.scaled_frame, rects[index], scene.area)
   }
 
   sum

@@ -5,9 +5,8 @@ import ./scene { Scene }
 import ./spacing { Line, Spacing, end_line, start_line }
 import ./tree { Tree }
 
-// A split, at `line`, of what lies between two other lines. `first` and `second` are the lengths
-// that its parts had earlier.
-pub data Split { line: Line, start: Line, end: Line, first: Int, second: Int }
+// A split, at `line`, of what lies between two other lines. It has the scaled lengths of its parts.
+pub data Split { line: Line, start: Line, end: Line, first_scaled: Int, second_scaled: Int }
 
 pub type Outline {
   pub readonly axis: Axis,
@@ -33,21 +32,21 @@ pub fn Outline.new(scene: Scene, tree: Tree, axis: Axis) -> Outline {
   outline
 }
 
-// Returns the length that the tree had earlier.
+// Returns the tree's scaled length, which is what it would take to hold its panes' scaled frames.
 fn Outline.add(edit self, scene: Scene, tree: Tree, start: Line, end: Line) -> Int {
   match tree {
     :leaf(index) => {
       pane = scene.panes[index]
       @edges[index] = (start, end)
-      @spacing.keep_apart(start, end, pane.minimum(@axis), pane.frame.length(@axis))
+      @spacing.add_pane(start, end, pane.minimum(@axis), pane.frame.length(@axis))
       if needs_fences(scene, @axis) { @spacing.keep_in_order(scene, index, start, end) }
-      max(pane.earlier.length(@axis), 1)
+      max(pane.scaled_frame.length(@axis), 1)
     }
     :split(axis, first_tree, second_tree) if axis == @axis => {
       line = @spacing.add_line()
       first = @add(scene, first_tree, start, line)
       second = @add(scene, second_tree, line, end)
-      @splits.push(Split { line, start, end, first, second })
+      @splits.push(Split { line, start, end, first_scaled: first, second_scaled: second })
       first + second
     }
     :split(_, first_tree, second_tree) => {

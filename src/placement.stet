@@ -16,7 +16,7 @@ fn in_proportion(outline: Outline, length: Int) -> List<Int> {
   // This goes from the outside in.
   for split in reverse outline.splits {
     room = wishes[split.end] - wishes[split.start]
-    share = room.mul_div(split.first, split.first + split.second, :half_even)
+    share = room.mul_div(split.first_scaled, split.first_scaled + split.second_scaled, :half_even)
       else panic("each part counts as at least a pixel")
     wishes[split.line] = wishes[split.start] + share
   }
@@ -27,10 +27,15 @@ fn in_proportion(outline: Outline, length: Int) -> List<Int> {
 // `latest` is what the outline's method of that name returned.
 fn placed_spans(outline: Outline, area: Rect, latest: [Int]) -> List<Span> {
   length = area.length(outline.axis)
+
+  // These go by the scaled frames. Disturbance is measured against those, so where they're already
+  // this tree's splits, this gives them back to the pixel.
   wishes = in_proportion(outline, length)
   var positions = outline.spacing.nearest(copy wishes, latest)
 
-  // Once a line has to make way, the panes beside it mustn't be the only ones to pay for that.
+  // Once a line has to make way, the panes beside it mustn't be the only ones to pay for that. The
+  // sharing goes by the frames as given, since it may stretch a pane that scaling rounded to a
+  // pixel or to none, and would multiply that error.
   if outline.splits.any(split => positions[split.line] != wishes[split.line]) {
     positions = outline.spacing.nearest(sharing.wishes(outline.spacing, length), latest)
   }

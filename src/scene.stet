@@ -1,5 +1,5 @@
 // The windows that are to share a screen, in the form that the search works on.
-import ./desktop { Pixels, Window }
+import ./desktop { Area, Pixels, Window }
 import ./disturbance
 import ./geometry { Axis, Rect }
 
@@ -7,9 +7,9 @@ pub data Pane {
   window: Size,  // Its index among all of the screen's windows.
   min_width: Pixels,
   min_height: Pixels,
-  frame: Rect,       // Its frame, as given.
-  earlier: Rect,     // Its frame, scaled to the screen.
-  left_count: Size,  // The panes that were left of it are the scene's first `left_count`.
+  frame: Area,         // Its frame, as given.
+  scaled_frame: Rect,  // Its frame, scaled to the screen. Rounding may leave it with no pixels.
+  left_count: Size,    // The panes that were left of it are the scene's first `left_count`.
 }
 
 pub fn Pane.minimum(self, axis: Axis) -> Pixels {
@@ -39,7 +39,7 @@ pub fn Scene.new(area: Rect, windows: [Window], chosen: [Size], is_wrapped: Bool
     min_width: members[at].min_width,
     min_height: members[at].min_height,
     frame: members[at].frame,
-    earlier: scaled[at],
+    scaled_frame: scaled[at],
     left_count: members.partition_point(other => other.was_left_of(members[at])),
   })
 

@@ -1,6 +1,6 @@
-// Shares a length among panes in proportion to their earlier lengths, as far as the gaps allow.
+// Shares a length among panes in proportion to their frames' lengths, as far as the gaps allow.
 //
-// Imagine that every pane grows to the same multiple of its earlier length, the scale, but is never
+// Imagine that every pane grows to the same multiple of its frame's length, the scale, but is never
 // shorter than its minimum. At some scale, a chain of gaps from one fixed line to another is full.
 // Its lines are fixed there, and the other panes go on growing. So a pane only falls short where
 // those that it could take from are at their minimum, or have no larger a share.
@@ -13,8 +13,8 @@ data Reach { base: F64, growth: F64 = 0.0, from: Line = start_line, is_fixed: Bo
 fn Reach.position(self, scale: F64) -> F64 { @base + @growth * scale }
 
 fn Reach.past(self, gap: Gap, scale: F64) -> Reach {
-  if scale * F64(gap.earlier) > F64(gap.pixels) {
-    Reach { base: @base, growth: @growth + F64(gap.earlier), from: gap.before }
+  if gap.frame_length is some(length) and scale * F64(length) > F64(gap.pixels) {
+    Reach { base: @base, growth: @growth + F64(length), from: gap.before }
   } else {
     Reach { base: @base + F64(gap.pixels), growth: @growth, from: gap.before }
   }
@@ -69,7 +69,7 @@ pub fn wishes(spacing: Spacing, length: Int) -> List<Int> {
   lines[end_line] = Reach { base: F64(length), is_fixed: true }
   loop {
     gaps.retain(gap => not lines[gap.before].is_fixed or not lines[gap.after].is_fixed)
-    if gaps.all(gap => gap.earlier == 0) { break }
+    if gaps.all(gap => gap.frame_length is none) { break }
     (scale, last) = first_full_chain(edit lines, gaps, length)
     var line = last
     while not lines[line].is_fixed {

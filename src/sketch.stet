@@ -15,11 +15,11 @@ fn rank(overlap: F64, count: Size, total: Size) -> (F64, Int) {
 
 fn cleanest_division(scene: Scene, panes: [Size], axis: Axis) -> Division {
   order = panes.sorted_by(pane => {
-    scene.panes[pane].earlier.start(axis) + scene.panes[pane].earlier.end(axis)
+    scene.panes[pane].scaled_frame.start(axis) + scene.panes[pane].scaled_frame.end(axis)
   })
 
-  var starts = order.map(pane => Int(scene.panes[pane].earlier.start(axis)))
-  var ends = order.map(pane => scene.panes[pane].earlier.end(axis))
+  var starts = order.map(pane => Int(scene.panes[pane].scaled_frame.start(axis)))
+  var ends = order.map(pane => scene.panes[pane].scaled_frame.end(axis))
   for at in reverse 1..order.size { starts[at - 1] = min(starts[at - 1], starts[at]) }
   for at in 1..order.size { ends[at] = max(ends[at], ends[at - 1]) }
 

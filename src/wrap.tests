@@ -100,7 +100,7 @@ test "it finds the least disturbing of all the wrapped trees of five snapped win
     Layout(area, windows, [], :window(0)).wrapped([], redrawn_tiling(Choice { scene, tree }))
   cost = scene.panes.sum(pane => {
     :shown(rect) = wrapped.places[pane.window] else panic("they all fit")
-    disturbance.of_window(pane.earlier, rect, area)
+    disturbance.of_window(pane.scaled_frame, rect, area)
   })
 
   expect cost == costs.min_by(each => each)
