@@ -1,7 +1,7 @@
 import random
-import ./desktop { Window }
 import ./geometry { Axis, Rect }
 import ./layout { Place, Tiling }
+import ./prepared { Window }
 import ./samples { random_tiling, tight, window }
 
 const screen = Rect(0, 0, 100, 100)

@@ -1,5 +1,5 @@
-import ./desktop { Window }
 import ./geometry { Rect }
+import ./prepared { Window }
 import ./samples { scene_of, window }
 
 const screen = Rect(0, 0, 100, 100)

@@ -2,9 +2,9 @@
 //
 // This is quick and never gives up, so it goes last, on the rectangles that would be printed.
 import ./choice { Choice }
-import ./desktop { Window }
 import ./geometry { Axis, Rect }
 import ./layout { Layout, Tile, Tiling }
+import ./prepared { Window }
 import ./scene { Scene }
 import ./tilings
 import ./turns { Turns }

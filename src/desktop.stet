@@ -1,6 +1,6 @@
 // The input: the screens that are attached now, and the windows as they stood before the change.
 import json { Json }
-import ./geometry { Axis, Length, Rect, max_coordinate }
+import ./geometry { Length, Rect, max_coordinate }
 
 pub type Name = Text where not it.is_empty(), "can't be empty"
 pub type Pixels = Int where 1 <= it <= max_coordinate
@@ -9,44 +9,23 @@ pub type Area = Rect where it.width > 0 and it.height > 0, "has to be at least 1
 // `usable` leaves out panels and docks.
 pub data Screen is Json { name: Name, usable: Area }
 
-pub data Window {
+// A window as the input gives it. The search works on a prepared.Window.
+pub data GivenWindow is Json {
   name: Name,
   frame: Area,
   screen: Name? = none,  // The screen that it belongs on, which may have been unplugged.
-  // Window systems give 0 for no minimum, which `parse` turns into 1.
-  min_width: Length = 1,
-  min_height: Length = 1,
+  // Window systems give 0 for no minimum.
+  min_width: Length = 0,
+  min_height: Length = 0,
   priority: Int = 0,  // The lowest are minimized first.
-  // How many columns at the frame's right don't count toward the order. It depends on the other
-  // windows, so order.with_overhangs works it out.
-  overhang: Length = 0,
-}
-
-pub Window is Json { skip overhang }
-
-// The column where it counts as ending.
-pub fn Window.counted_end(self) -> Int { @frame.right() - @overhang }
-
-pub fn Window.was_left_of(self, other: Window) -> Bool { @counted_end() <= other.frame.x }
-
-pub fn Window.minimum(self, axis: Axis) -> Length {
-  if axis is :across { @min_width } else { @min_height }
-}
-
-pub fn Window.fits_in(self, rect: Rect) -> Bool {
-  @min_width <= rect.width and @min_height <= rect.height
-}
-
-fn Window.at_least_a_pixel(self) -> Window {
-  Window { ..self, min_width: max(@min_width, 1), min_height: max(@min_height, 1) }
 }
 
 // Some systems report a minimized window with its x and y both here, and not where it stood.
 const parking_place = -32000
 
-fn Window.is_parked(self) -> Bool { @frame.x == parking_place and @frame.y == parking_place }
+fn GivenWindow.is_parked(self) -> Bool { @frame.x == parking_place and @frame.y == parking_place }
 
-pub data Desktop is Json { screens: List<Screen>, windows: List<Window> }
+pub data Desktop is Json { screens: List<Screen>, windows: List<GivenWindow> }
 
 pub type Problem =
   | parked_window(Text)
@@ -110,11 +89,6 @@ pub fn parse(input: [u8]) -> Desktop {
     }
   }
 
-  // No window can be given an empty rectangle.
-  claim if succeeds {
-    every window in result.windows { window.min_width >= 1 and window.min_height >= 1 }
-  }
-
   desktop = json.decode_strict<Desktop>(input)
   if desktop.windows.first_where(window => window.is_parked()) is some(window) {
     fail Problem.parked_window(window.name)
@@ -137,5 +111,5 @@ pub fn parse(input: [u8]) -> Desktop {
     }
   }
 
-  Desktop { ..desktop, windows: desktop.windows.map(window => window.at_least_a_pixel()) }
+  desktop
 }

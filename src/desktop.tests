@@ -1,3 +1,5 @@
+import ./prepared
+
 const lid = `{"name":"lid","usable":{"x":0,"y":0,"width":100,"height":50}}`
 const mail = `{"name":"mail","frame":{"x":-5,"y":0,"width":10,"height":20}}`
 
@@ -6,8 +8,10 @@ fn input(screens: [Str], windows: [Str]) -> Text {
 }
 
 test "a window needs only a name and a frame" {
-  expect parse(input([lid], [mail])).windows
-    == [Window { name: "mail", frame: Rect(-5, 0, 10, 20) }]
+  given = parse(input([lid], [mail])).windows
+  expect given == [GivenWindow { name: "mail", frame: Rect(-5, 0, 10, 20) }]
+  window = prepared.from_given(given)[0]
+  expect (window.min_width, window.min_height, window.priority) == (1, 1, 0)
 }
 
 test "either minimum is read as given, as left out if it's 0, or else is refused by name" (
@@ -18,7 +22,7 @@ test "either minimum is read as given, as left out if it's 0, or else is refused
   if pixels == 0 {
     expect parse(given) == parse(input([lid], [mail]))
   } else if 0 < pixels <= max_coordinate {
-    window = parse(given).windows[0]
+    window = prepared.from_given(parse(given).windows)[0]
     expect (window.min_width, window.min_height)
       == if field == "min_width" { (pixels, 1) } else { (1, pixels) }
   } else {

@@ -3,9 +3,9 @@
 // Windows from three monitors can't stay where they were, so the best that a layout can do is to
 // look like their arrangement, scaled to the screen. Each window is measured against that.
 import json { Json }
-import ./desktop { Window }
 import ./geometry { Axis, Rect }
 import ./layout { Place, tiles_of }
+import ./prepared { Window }
 
 // Returns where an edge lands along one axis, once `low` to `high` is scaled to the area.
 fn scale_edge(edge: Int, low: Int, high: Int, area: Rect, axis: Axis) -> Int {

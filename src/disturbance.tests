@@ -1,10 +1,12 @@
+import ./samples
+
 const screen = Rect(10, 10, 100, 100)
 const left_half = Place.shown(Rect(10, 10, 50, 100))
 const right_half = Place.shown(Rect(60, 10, 50, 100))
 
-const pair: List<Window> = [
-  Window { name: "a", frame: Rect(-400, 0, 400, 300), min_width: 50 },
-  Window { name: "b", frame: Rect(0, 0, 400, 300) },
+const pair = [
+  samples.window(Rect(-400, 0, 400, 300), min_width: 50),
+  samples.window(Rect(0, 0, 400, 300)),
 ]
 
 const undisturbed = Disturbance {

@@ -1,8 +1,8 @@
 // A finished layout of one screen, and the rules that it keeps. The search only proposes a Tiling,
 // and nothing that it proposes reaches the user except through Layout.new, Layout.wrapped or
 // Layout.aligned.
-import ./desktop { Window }
 import ./geometry { Axis, Length, Rect, Step }
+import ./prepared { Window }
 
 // Nested splits, each with the length of its first part. A window is known by its index.
 pub type Tiling = window(Size) | split(Axis, Length, Tiling, Tiling)

@@ -1,10 +1,12 @@
+import ./samples
+
 const screen = Rect(10, 20, 100, 60)
 
-// a was left of b, and c lay under both.
-const windows: List<Window> = [
-  Window { name: "a", frame: Rect(0, 0, 50, 50), min_width: 30, priority: 1 },
-  Window { name: "b", frame: Rect(50, 0, 50, 50), min_height: 40, priority: 1 },
-  Window { name: "c", frame: Rect(0, 50, 100, 50) },
+// The first was left of the second, and the third lay under both.
+const windows = [
+  samples.window(Rect(0, 0, 50, 50), min_width: 30, priority: 1),
+  samples.window(Rect(50, 0, 50, 50), min_height: 40, priority: 1),
+  samples.window(Rect(0, 50, 100, 50)),
 ]
 
 const hidden = Place.minimized(:no_room)

@@ -1,8 +1,9 @@
 // A slow model, written from the spec, which tries every split at every pixel. It shares no logic
 // with the search.
-import ./desktop { Window }
+import ./desktop { GivenWindow }
 import ./geometry { Axis, Rect }
 import ./layout { Layout, Reason }
+import ./prepared { Window }
 
 data Region { rect: Rect, windows: List<Window> }
 
@@ -16,7 +17,7 @@ fn slightly_overlap(a: Rect, b: Rect) -> Bool {
 
 // Cuts a window's frame off where it counts as ending. The rest of the model takes windows that
 // have been through this.
-pub fn as_counted(window: Window, everyone: [Window]) -> Window {
+pub fn as_counted(window: Window, everyone: [GivenWindow]) -> Window {
   frame = window.frame
   on_its_right =
     everyone.filter(each => each.frame.x > frame.x and slightly_overlap(frame, each.frame))

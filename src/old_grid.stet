@@ -1,8 +1,8 @@
 // The old module's grid is nested splits too, so where it breaks no rule, it's the layout to beat.
-import ./desktop { Window }
 import ./disturbance
 import ./geometry { Rect }
 import ./layout { Layout, Tiling }
+import ./prepared { Window }
 import ./scene { Scene }
 import ./sketch
 import ./tilings

@@ -2,19 +2,19 @@
 //
 // Some window managers count an invisible border in each frame, so windows that stood side by side
 // overlap by a few pixels.
-import ./desktop { Window }
+import ./desktop { GivenWindow }
 import ./geometry { Length, Rect }
 
 const max_slight_overlap = 32
 
-spec fn slightly_overlap(a: Rect, b: Rect) -> Bool {
+pub spec fn slightly_overlap(a: Rect, b: Rect) -> Bool {
   columns = min(a.x + a.width, b.x + b.width) - max(a.x, b.x)
   rows = min(a.y + a.height, b.y + b.height) - max(a.y, b.y)
   rows > 0 and 0 < columns <= 32 and 2 * columns < a.width and 2 * columns < b.width
 }
 
 // `windows` has all of the desktop's, whichever screen they go to.
-pub spec fn was_left_of(a: Rect, b: Rect, windows: [Window]) -> Bool {
+pub spec fn was_left_of(a: Rect, b: Rect, windows: [GivenWindow]) -> Bool {
   a.x + a.width <= b.x or any neighbor in windows {
     slightly_overlap(a, neighbor.frame) and a.x < neighbor.frame.x <= b.x
   }
@@ -31,33 +31,13 @@ fn overhang_into(frame: Rect, neighbor: Rect) -> Length {
   if is_slight { columns } else { 0 }
 }
 
-fn overhang(frame: Rect, windows: [Window]) -> Length {
+// Returns how many columns at a frame's right don't count toward the order. `windows` has all of
+// the desktop's.
+pub fn overhang(frame: Rect, windows: [GivenWindow]) -> Length {
   claim every neighbor in windows { result >= overhang_into(frame, neighbor.frame) }
   claim result == 0 or any neighbor in windows { result == overhang_into(frame, neighbor.frame) }
 
   var widest: Length = 0
   for neighbor in windows { widest = max(widest, overhang_into(frame, neighbor.frame)) }
   widest
-}
-
-// `windows` has all of the desktop's.
-pub fn with_overhangs(windows: [Window]) -> List<Window> {
-  // Nothing else about a window changes.
-  claim result.size == windows.size
-  claim every i, window in result { window == Window { ..windows[i], overhang: window.overhang } }
-
-  // No order is missed, and none is made up.
-  claim every a in result, b in result {
-    a.was_left_of(b) == was_left_of(a.frame, b.frame, windows)
-  }
-
-  // No layout could put each of two windows left of the other, or a window left of itself.
-  claim every a in result, b in result { not (a.was_left_of(b) and b.was_left_of(a)) }
-
-  // A window with no slight overlap counts just as it was given.
-  claim every window in result {
-    window.overhang == 0 or any other in windows { slightly_overlap(window.frame, other.frame) }
-  }
-
-  windows.map(window => Window { ..window, overhang: overhang(window.frame, windows) })
 }

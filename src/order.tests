@@ -1,7 +1,8 @@
-import ./samples { window }
+import ./prepared
 
 fn counted_ends(frames: [Rect]) -> List<Int> {
-  with_overhangs(frames.map(frame => window(frame))).map(each => each.counted_end())
+  given = frames.map(frame => GivenWindow { name: "window", frame })
+  prepared.from_given(given).map(each => each.counted_end())
 }
 
 test "a window ends where the leftmost of the neighbors that it slightly overlaps begins" {

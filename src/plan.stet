@@ -2,13 +2,14 @@
 part proofs/plan
 
 import ./align
-import ./desktop { Desktop, Screen, Window }
+import ./desktop { Desktop, GivenWindow, Screen }
 import ./disturbance { Disturbance }
 import ./geometry { Rect, Step }
 import ./layout { Layout, Place, only_aligns, only_shows_more }
 import ./legacy { Assignment, Legacy, WindowRecord }
 import ./old_grid
 import ./order
+import ./prepared { Window }
 import ./search
 import ./wrap
 
@@ -24,14 +25,14 @@ pub fn ScreenPlan.grid_disturbance(self) -> Disturbance {
 }
 
 // A record has its window's frame, and the attached screen that the window names, if there's one.
-spec fn describes(record: WindowRecord, window: Window, screens: [Screen]) -> Bool {
+spec fn describes(record: WindowRecord, window: GivenWindow, screens: [Screen]) -> Bool {
   record.frame == window.frame and match record.screen {
     some(index) => index < screens.size and window.screen == screens[index].name
     none => every screen in screens { window.screen != screen.name }
   }
 }
 
-fn record_for(window: Window, screens: [Screen]) -> WindowRecord {
+fn record_for(window: GivenWindow, screens: [Screen]) -> WindowRecord {
   claim describes(result, window, screens)
 
   WindowRecord {
@@ -50,7 +51,7 @@ spec fn sent_to<T: Exact>(screen: Int, items: [T], assignments: [Assignment]) ->
   if last.screen == screen and at < items.size { earlier + [items[at]] } else { earlier }
 }
 
-spec fn keeps_order(splits: Layout, everyone: [Window], may_wrap: Bool) -> Bool {
+spec fn keeps_order(splits: Layout, everyone: [GivenWindow], may_wrap: Bool) -> Bool {
   every i in 0..splits.windows.size, j in 0..splits.windows.size {
     if order.was_left_of(splits.windows[i].frame, splits.windows[j].frame, everyone)
         and splits.places[i] is :shown(left)
@@ -61,7 +62,7 @@ spec fn keeps_order(splits: Layout, everyone: [Window], may_wrap: Bool) -> Bool 
 }
 
 pub fn for_desktop(desktop: Desktop, may_wrap: Bool = false, step: Step = 1) -> List<ScreenPlan> {
-  spec counted = order.with_overhangs(desktop.windows)
+  spec counted = prepared.from_given(desktop.windows)
 
   // Each screen gets a layout of its own usable area.
   claim result.size == desktop.screens.size
@@ -133,7 +134,7 @@ pub fn for_desktop(desktop: Desktop, may_wrap: Bool = false, step: Step = 1) -> 
     desktop.windows.map(window => record_for(window, desktop.screens)),
   )
 
-  everyone = order.with_overhangs(desktop.windows)
+  everyone = prepared.from_given(desktop.windows)
   var plans = List<ScreenPlan>()
   for screen_index, screen in desktop.screens {
     invariant every plan in plans { keeps_order(plan.splits, desktop.windows, may_wrap) }

@@ -5,8 +5,14 @@ import ./model
 const laptop = Screen { name: "laptop", usable: Rect(0, 0, 100, 100) }
 const desk = Screen { name: "desk", usable: Rect(100, 0, 200, 100) }
 
-const mail = Window { name: "mail", frame: Rect(0, 0, 50, 100), screen: "laptop" }
-const code = Window { name: "code", frame: Rect(50, 0, 50, 100), screen: "desk", min_width: 150 }
+const mail = GivenWindow { name: "mail", frame: Rect(0, 0, 50, 100), screen: "laptop" }
+
+const code = GivenWindow {
+  name: "code",
+  frame: Rect(50, 0, 50, 100),
+  screen: "desk",
+  min_width: 150,
+}
 
 fn names(plans: [ScreenPlan]) -> List<List<Text>> {
   plans.map(plan => plan.splits.windows.map(window => window.name))
@@ -22,7 +28,7 @@ test "a window goes back to its screen when that's plugged in again" {
 }
 
 test "the assignment is kept, even if another screen has room" {
-  stray = Window { ..code, screen: "gone" }
+  stray = GivenWindow { ..code, screen: "gone" }
   plans = for_desktop(Desktop { screens: [laptop, desk], windows: [mail, stray] })
   expect names(plans) == [["mail", "code"], []]
 }
@@ -32,7 +38,7 @@ type Few = List<(Area, Pixels, Pixels, Int)> where it.size <= 6
 test "any sizes and coordinates give a plan with every window in it" (areas: [Area; 2], few: Few) {
   windows = List.filled_by(few.size, index => {
     (frame, min_width, min_height, priority) = few[index]
-    Window { name: "{index}", frame, min_width, min_height, priority }
+    GivenWindow { name: "{index}", frame, min_width, min_height, priority }
   })
 
   screens = areas.map(usable => Screen { name: "{usable}", usable })
@@ -49,14 +55,14 @@ test "the widest desktop and the smallest windows don't overflow" {
   limit = geometry.max_coordinate
   usable = each(Rect(0, 0, limit, limit), Rect(-limit, -limit, 3, 1))
   frames = [Rect(-limit, -limit, 1, 1), Rect(limit - 1, limit - 1, 1, 1), Rect(0, 0, limit, limit)]
-  windows = frames.map(frame => Window { name: "{frame}", frame })
+  windows = frames.map(frame => GivenWindow { name: "{frame}", frame })
   plans = for_desktop(Desktop { screens: [Screen { name: "s", usable }], windows })
   expect plans[0].splits_disturbance().minimized == 0
   expect plans[0].grid_disturbance().minimized == 0
 }
 
 test "each screen gets its own windows and their cells, in the order of the input" {
-  notes = Window { name: "notes", frame: Rect(250, 0, 90, 90), screen: "gone" }
+  notes = GivenWindow { name: "notes", frame: Rect(250, 0, 90, 90), screen: "gone" }
   plans = for_desktop(Desktop { screens: [laptop, desk], windows: [notes, mail, code] })
   expect names(plans) == [["mail"], ["notes", "code"]]
   expect plans.map(plan => plan.grid)
@@ -67,7 +73,7 @@ test "seventeen windows that fit the old grid are all shown" {
   set_time_limit(120s)
   usable = Rect(0, 0, 1920, 1080)
   windows = List.filled_by(17, index => {
-    Window {
+    GivenWindow {
       name: "{index}",
       frame: usable,
       min_width: if index < 15 { 384 } else { 960 },
@@ -91,7 +97,7 @@ fn crowded_frame(edit rng: random.Rng) -> Rect {
   )
 }
 
-fn expect_as_model(plan: ScreenPlan, everyone: [Window]) {
+fn expect_as_model(plan: ScreenPlan, everyone: [GivenWindow]) {
   windows = plan.splits.windows.map(window => model.as_counted(window, everyone))
   rects = plan.splits.places.map(place => if place is :shown(rect) { some(rect) } else { none })
   expect model.pairs_out_of_order(windows, rects) == 0
@@ -110,7 +116,7 @@ test "what fits and what's in order agree with the model, with neighbors on any 
     Screen { name: "0", usable: Rect(0, 0, 4, 3) },
     Screen { name: "1", usable: Rect(4, 0, 5, 2) },
   ]
-  windows = List.filled_by(rng.between(2, 8), index => Window {
+  windows = List.filled_by(rng.between(2, 8), index => GivenWindow {
     name: "{index}",
     frame: crowded_frame(edit rng),
     screen: "{rng.below(2)}",
@@ -127,7 +133,7 @@ test "wrapping keeps every window that was shown, with any sizes and coordinates
   few: Few,
 ) {
   windows = few.map(((frame, min_width, min_height, priority)) => {
-    Window { name: "window", frame, min_width, min_height, priority }
+    GivenWindow { name: "window", frame, min_width, min_height, priority }
   })
 
   desktop = Desktop { screens: [Screen { name: "s", usable }], windows }
@@ -139,7 +145,7 @@ test "wrapping keeps every window that was shown, with any sizes and coordinates
 test "the largest windows wrap on the largest screen without overflow" {
   limit = geometry.max_coordinate
   windows = List.filled_by(9, at => {
-    Window {
+    GivenWindow {
       name: "{at}",
       frame: Rect(at, 0, 1, 1),
       min_width: limit / 2 + 1,
@@ -155,7 +161,7 @@ test "the largest windows wrap on the largest screen without overflow" {
 
 test "a heap of a thousand windows is disturbed no more than by the old grid" {
   windows =
-    List.filled_by(1000, at => Window { name: "{at}", frame: Rect(0, 0, 300 + at, 300 + at) })
+    List.filled_by(1000, at => GivenWindow { name: "{at}", frame: Rect(0, 0, 300 + at, 300 + at) })
   screen = Screen { name: "s", usable: Rect(0, 0, 1920, 1050) }
   plan = for_desktop(Desktop { screens: [screen], windows })[0]
   expect plan.splits_disturbance().percent <= plan.grid_disturbance().percent

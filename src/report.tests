@@ -1,5 +1,6 @@
-import ./desktop { Desktop, Screen, Window }
+import ./desktop { Desktop, GivenWindow, Screen }
 import ./plan
+import ./prepared
 import ./search
 
 const area = Rect(0, 0, 9, 9)
@@ -14,7 +15,7 @@ test "a name can't control the terminal" {
   name = "a\u{1b}[2J"
   text = as_text(plan.for_desktop(Desktop {
     screens: [Screen { name, usable: area }],
-    windows: [Window { name, frame: area, min_width: 10 }],
+    windows: [GivenWindow { name, frame: area, min_width: 10 }],
   }))
 
   expect not text.has(0x1b)
@@ -22,12 +23,17 @@ test "a name can't control the terminal" {
 }
 
 test "a search that gave up is reported in both forms" {
-  windows =
-    ["a", "b", "c", "d", "e"].map(name => Window { name, frame: area, min_width: 4, min_height: 4 })
+  windows = ["a", "b", "c", "d", "e"].map(name => GivenWindow {
+    name,
+    frame: area,
+    min_width: 4,
+    min_height: 4,
+  })
+
   plans = [
     ScreenPlan {
       name: "lid",
-      splits: search.arrange(area, windows, steps: 100),
+      splits: search.arrange(area, prepared.from_given(windows), steps: 100),
       grid: List.filled(5, area),
     },
   ]
@@ -36,9 +42,9 @@ test "a search that gave up is reported in both forms" {
 }
 
 test "the name of a window that was gained can't control the terminal" {
-  windows: List<Window> = [
-    Window { name: "a", frame: area, min_width: 9 },
-    Window { name: "b\u{1b}[2J", frame: Rect(9, 0, 9, 9) },
+  windows: List<GivenWindow> = [
+    GivenWindow { name: "a", frame: area, min_width: 9 },
+    GivenWindow { name: "b\u{1b}[2J", frame: Rect(9, 0, 9, 9) },
   ]
   desktop = Desktop { screens: [Screen { name: "lid", usable: area }], windows }
   expect as_text(plan.for_desktop(desktop, may_wrap: true))

@@ -1,13 +1,23 @@
 // Helpers that several modules' tests share.
 import random
-import ./desktop { Window }
+import ./desktop { GivenWindow }
 import ./geometry { Axis, Rect }
 import ./layout { Tiling }
+import ./prepared { Window }
 import ./scene { Scene }
 import ./tree { Tree }
 
+// It has no overhang, whatever other frames it overlaps.
 pub fn window(frame: Rect, min_width: Int = 1, min_height: Int = 1, priority: Int = 0) -> Window {
-  Window { name: "window", frame, min_width, min_height, priority }
+  Window { name: "window", frame, min_width, min_height, priority, overhang: 0 }
+}
+
+// Turns sample windows into input, for a test that has their overhangs worked out.
+pub fn as_given(windows: [Window]) -> List<GivenWindow> {
+  windows.map(each => {
+    Window { name, frame, min_width, min_height, priority, .. } = each
+    GivenWindow { name, frame, min_width, min_height, priority }
+  })
 }
 
 // A window that needs all of the room that it had.

@@ -1,7 +1,8 @@
 // The windows that are to share a screen, in the form that the search works on.
-import ./desktop { Area, Pixels, Window }
+import ./desktop { Area, Pixels }
 import ./disturbance
 import ./geometry { Axis, Rect }
+import ./prepared { Window }
 
 pub data Pane {
   window: Size,  // Its index among all of the screen's windows.

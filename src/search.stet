@@ -2,12 +2,12 @@
 import ./anneal
 import ./choice { Choice }
 import ./cutting
-import ./desktop { Window }
 import ./effort { Effort }
 import ./exhaustive
 import ./geometry { Rect }
 import ./layout { Layout, Tiling }
 import ./placement
+import ./prepared { Window }
 import ./scene { Scene }
 import ./sketch { guess_fit, steps_per_pane }
 import ./tree { Outcome, Tree }

@@ -4,7 +4,7 @@ import ./layout { Place, Reason }
 import ./legacy { Legacy, WindowRecord }
 import ./model
 import ./plan
-import ./samples { corner, pinwheel, random_tiles, scene_of, tight, window }
+import ./samples { as_given, corner, pinwheel, random_tiles, scene_of, tight, window }
 
 const screen = Rect(0, 0, 100, 100)
 
@@ -109,12 +109,14 @@ test "two holes take two fillers, and neither can go ahead of a higher priority"
 }
 
 fn expect_as_model(area: Rect, windows: [Window]) {
-  plans = plan.for_desktop(Desktop { screens: [Screen { name: "s", usable: area }], windows })
+  given = as_given(windows)
+  plans =
+    plan.for_desktop(Desktop { screens: [Screen { name: "s", usable: area }], windows: given })
   reasons = plans[0].splits.places.map(place => {
     if place is :minimized(reason) { some(reason) } else { none }
   })
 
-  expect reasons == model.reasons(area, windows.map(each => model.as_counted(each, windows)))
+  expect reasons == model.reasons(area, windows.map(each => model.as_counted(each, given)))
 }
 
 fn check_against_model(edit rng: random.Rng) {

@@ -5,9 +5,9 @@
 // - Tiles are only the rectangles, as a Layout gives them back.
 //
 // The way from a Tiling to its rectangles is in layout.stet, where it's proved to cover the screen.
-import ./desktop { Window }
 import ./geometry { Axis, Rect }
 import ./layout { Tile, Tiling }
+import ./prepared { Window }
 import ./scene { Scene }
 import ./tree { Tree }
 

@@ -2,9 +2,9 @@
 //
 // They go by rank. Once one is left out, only the others of its priority still get a turn, since no
 // window may be shown in place of one with a higher priority.
-import ./desktop { Window }
 import ./geometry { Rect }
 import ./layout { Layout }
+import ./prepared { Window }
 
 // The higher priority ranks ahead, or in a tie, the window that's earlier in the input.
 pub fn ranks_ahead(windows: [Window], index: Size, other: Size) -> Bool {

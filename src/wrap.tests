@@ -1,11 +1,10 @@
 import random
-import ./desktop { Window }
 import ./disturbance
 import ./geometry { Axis, Rect }
 import ./layout { Place, Reason }
 import ./model
-import ./order
-import ./samples { all_trees, random_tiles, scene_of, tight, window }
+import ./prepared { Window }
+import ./samples { all_trees, as_given, random_tiles, scene_of, tight, window }
 import ./search
 
 const screen = Rect(0, 0, 100, 100)
@@ -60,9 +59,9 @@ test "it gains just the windows that a search of every pixel does" (seed: u64) {
   var rng = random.new(seed)
   area = Rect(0, 0, rng.between(4, 6), rng.between(2, 5))
   windows = small_windows(edit rng)
-  plain = search.arrange(area, order.with_overhangs(windows))
+  plain = search.arrange(area, prepared.from_given(as_given(windows)))
   wrapped = show_more(plain)
-  counted = windows.map(each => model.as_counted(each, windows))
+  counted = windows.map(each => model.as_counted(each, as_given(windows)))
   expect reasons(wrapped)
     == model.wrapped_reasons(area, counted, reasons(plain).map(why => why is none))
 }

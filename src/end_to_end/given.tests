@@ -1,6 +1,6 @@
 // Builds the input of an end-to-end test.
 import json
-import ../desktop { Desktop, Screen, Window }
+import ../desktop { Desktop, GivenWindow, Screen }
 import ../geometry { Rect }
 
 pub fn screen(name: Str, usable: Rect) -> Screen { Screen { name, usable } }
@@ -13,14 +13,14 @@ pub const small_laptop = screen("laptop", Rect(0, 0, 1000, 600))
 pub fn window(
   name: Str,
   frame: Rect,
-  min_width: Int = 1,
-  min_height: Int = 1,
+  min_width: Int = 0,
+  min_height: Int = 0,
   priority: Int = 0,
   home: Str? = none,
-) -> Window {
-  Window { name, frame, screen: home, min_width, min_height, priority }
+) -> GivenWindow {
+  GivenWindow { name, frame, screen: home, min_width, min_height, priority }
 }
 
-pub fn input(screens: [Screen], windows: [Window]) -> Text {
+pub fn input(screens: [Screen], windows: [GivenWindow]) -> Text {
   json.encode(Desktop { screens, windows })
 }

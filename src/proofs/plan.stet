@@ -64,7 +64,7 @@ proof fn none_is_lost(
 }
 
 // A layout keeps the order that its windows' overhangs give, and those give the desktop's.
-proof fn order_is_kept(splits: Layout, counted: [Window], everyone: [Window], may_wrap: Bool) {
+proof fn order_is_kept(splits: Layout, counted: [Window], everyone: [GivenWindow], may_wrap: Bool) {
   require may_wrap or splits.gained.is_empty()
   require every window in splits.windows { counted.has(window) }
   require every a in counted, b in counted {
