@@ -60,6 +60,9 @@ pub fn unless_beaten(layout: Layout, cells: [Rect]) -> Layout {
     or disturbance.total(area, windows, cells) < disturbance.total(area, windows, layout.rects())
   if not is_beaten { return layout }
 
+  // Without this step, the prover only gets the last claim by a long search.
+  prove not is_no_worse(layout, cells)
+
   grid = Layout(area, windows, [], as_tiling(cells, layout))
   if grid.places.any(place => place is :minimized(_)) or grid.rects() != cells {
     panic("the old module's cells have to be rows that cover the screen")
