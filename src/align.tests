@@ -2,7 +2,8 @@ import random
 import ./geometry { Axis, Rect }
 import ./layout { Place, Tiling }
 import ./prepared { Window }
-import ./samples { random_tiling, tight, window }
+import ./random_splits { tiling_with_windows }
+import ./samples { tight, window }
 
 const screen = Rect(0, 0, 100, 100)
 
@@ -63,7 +64,8 @@ test "an edge stays if its multiples are beyond the largest coordinates" {
   expect edges(layout, 64) == layout
 }
 
-// The ticket's rule for one side of a window, by trying each coordinate around it.
+// Finds the multiple that's nearest to one side of a window, by trying each coordinate around it. A
+// tie goes to the lower one, and a side on the border stays.
 fn rounded(side: Int, area: Rect, axis: Axis, step: Step) -> Int {
   if side == area.start(axis) or side == area.end(axis) { return side }
   multiples = List.filled_by(2 * step, at => side - step + at).filter(spot => spot % step == 0)
@@ -93,7 +95,8 @@ test "every edge goes to its nearest multiple, unless a window would be too smal
     area =
       Rect(rng.between(-500, 99), rng.between(-500, 99), rng.between(1, 900), rng.between(1, 900))
     var windows = List<Window>()
-    tiling = random_tiling(area, rng.between(2, 9), step << rng.below(6), edit windows, edit rng)
+    tiling =
+      tiling_with_windows(area, rng.between(2, 9), step << rng.below(6), edit windows, edit rng)
     aligned = edges(Layout(area, windows, [], tiling), step)
     rects = all_rounded(area, windows, step) else continue
     expect aligned.places == shown(rects)

@@ -2,7 +2,8 @@ import random
 import ./layout { Tiling }
 import ./model
 import ./placement
-import ./samples { random_tiling, tight, window }
+import ./random_splits { tiling_with_windows }
+import ./samples { tight, window }
 
 const screen = Rect(0, 0, 100, 100)
 
@@ -11,7 +12,7 @@ test "a cut is found just where the model finds one, and gives splits that fit" 
   for _ in 0..30 {
     area = Rect(-3, 2, rng.between(3, 9), rng.between(3, 7))
     var windows = List<Window>()
-    tiling = random_tiling(area, rng.between(1, 7), rng.between(1, 4), edit windows, edit rng)
+    tiling = tiling_with_windows(area, rng.between(1, 7), rng.between(1, 4), edit windows, edit rng)
 
     // A wider frame was left of fewer others, so more layouts are in reading order.
     for edit each in windows { each.frame.width += rng.below(2) * rng.below(9) }

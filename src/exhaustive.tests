@@ -1,6 +1,7 @@
 import random
 import ./geometry { Rect }
-import ./samples { corner, pinwheel, random_tiles, scene_of, tight, window }
+import ./random_splits { shuffled_tiles }
+import ./samples { corner, pinwheel, scene_of, tight, window }
 
 const screen = Rect(0, 0, 100, 100)
 
@@ -13,7 +14,7 @@ test "it only says that nothing fits when it has had the steps to be sure" {
 
 test "part of a tiling is never hopeless" (seed: u64) {
   var rng = random.new(seed), effort = Effort(100_000_000)
-  tiles = random_tiles(screen, 9, edit rng)
+  tiles = shuffled_tiles(screen, 9, edit rng)
   windows = tiles[rng.between(1, 3)..].map(tile => tight(tile))
   expect not is_hopeless(scene_of(screen, windows), edit effort)
 }

@@ -1,6 +1,7 @@
 import random
 import ./model
-import ./samples { random_tiles, scene_of, window }
+import ./random_splits { shuffled_tiles }
+import ./samples { scene_of, window }
 import ./sketch
 
 const screen = Rect(0, 0, 100, 100)
@@ -102,7 +103,7 @@ test "in any tree, no pane is short of room that panes with a larger share could
   area = Rect(-700, 30, 1920, 1050)
 
   // The frames overlap or stand apart, and about half need much of the room that's there for them.
-  windows = random_tiles(area, count, edit rng).map(tile => {
+  windows = shuffled_tiles(area, count, edit rng).map(tile => {
     frame =
       Rect(3 * tile.x, tile.y, tile.width * rng.between(1, 4), tile.height * rng.between(1, 2))
     min_width = max(tile.width * rng.between(-100, 100) / 100, 1)

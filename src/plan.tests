@@ -1,6 +1,7 @@
 import random
 import ./desktop { Area, Pixels }
 import ./model
+import ./samples { reasons_in }
 
 const laptop = Screen { name: "laptop", usable: Rect(0, 0, 100, 100) }
 const desk = Screen { name: "desk", usable: Rect(100, 0, 200, 100) }
@@ -104,8 +105,7 @@ fn expect_as_model(plan: ScreenPlan, everyone: [GivenWindow]) {
   expect plan.splits_disturbance().pairs_out_of_order == 0
   expect plan.grid_disturbance().pairs_out_of_order
     == model.pairs_out_of_order(windows, plan.grid.map(cell => some(cell)))
-  expect plan.splits.places.map(place => if place is :minimized(why) { some(why) } else { none })
-    == model.reasons(plan.splits.area, windows)
+  expect reasons_in(plan.splits) == model.reasons(plan.splits.area, windows)
 }
 
 test "what fits and what's in order agree with the model, with neighbors on any screen" (

@@ -1,8 +1,7 @@
 // Helpers that several modules' tests share.
-import random
 import ./desktop { GivenWindow }
 import ./geometry { Axis, Rect }
-import ./layout { Tiling }
+import ./layout { Layout, Reason }
 import ./prepared { Window }
 import ./scene { Scene }
 import ./tree { Tree }
@@ -25,6 +24,9 @@ pub fn tight(tile: Rect, priority: Int = 0) -> Window {
   window(tile, tile.width, tile.height, priority)
 }
 
+// The frame of the nth window in a row.
+pub fn slot(n: Int) -> Rect { Rect(100 * n, 0, 100, 100) }
+
 // With the corner, these are nested splits of a screen of 4 by 3. Without it they only fit as a
 // pinwheel, since the first has to stay left of the last.
 //
@@ -45,45 +47,9 @@ pub fn scene_of(area: Rect, windows: [Window], is_wrapped: Bool = false) -> Scen
   Scene(area, windows, List.filled_by(windows.size, index => Size(index)), is_wrapped)
 }
 
-// Cuts an area into `count` rectangles by random nested splits. The largest is cut each time.
-pub fn random_tiles(area: Rect, count: Int, edit rng: random.Rng) -> List<Rect> {
-  var tiles: List<Rect> = [area]
-  while tiles.size < count {
-    tile = tiles.remove(tiles.find_max_by(each => each.width * each.height) else panic("empty"))
-    is_across = rng.below(tile.width + tile.height) < tile.width
-    axis = if tile.width > 1 and (is_across or tile.height == 1) { Axis.across } else { :down }
-    length = max(tile.length(axis) * rng.between(25, 75) / 100, 1)
-    (first, second) = tile.cut(axis, length)
-    tiles.extend([first, second])
-  }
-
-  rng.shuffle(edit tiles)
-  tiles
-}
-
-// Cuts an area at random, and adds a window for each part, which stood just there and has up to
-// `spare` pixels more than it needs.
-pub fn random_tiling(
-  area: Rect,
-  count: Int,
-  spare: Int,
-  edit windows: List<Window>,
-  edit rng: random.Rng,
-) -> Tiling {
-  axis = if rng.chance(0.5) { Axis.across } else { :down }
-  if count == 1 or area.length(axis) < 2 {
-    min_width = max(area.width - rng.between(0, spare), 1)
-    min_height = max(area.height - rng.between(0, spare), 1)
-    windows.push(window(area, min_width, min_height))
-    return :window(windows.size - 1)
-  }
-
-  length = rng.between(1, area.length(axis) - 1)
-  first_count = rng.between(1, count - 1)
-  (first_area, second_area) = area.cut(axis, length)
-  first = random_tiling(first_area, first_count, spare, edit windows, edit rng)
-  second = random_tiling(second_area, count - first_count, spare, edit windows, edit rng)
-  :split(axis, length, first, second)
+// Says for each window why it's minimized, or none if it's shown.
+pub fn reasons_in(layout: Layout) -> List<Reason?> {
+  layout.places.map(place => if place is :minimized(reason) { some(reason) } else { none })
 }
 
 pub fn all_trees(panes: [Size]) -> List<Tree> {

@@ -4,12 +4,10 @@ import ./layout { Place, Reason }
 import ./legacy { Legacy, WindowRecord }
 import ./model
 import ./plan
-import ./samples { as_given, corner, pinwheel, random_tiles, scene_of, tight, window }
+import ./random_splits { shuffled_tiles }
+import ./samples { as_given, corner, pinwheel, reasons_in, scene_of, slot, tight, window }
 
 const screen = Rect(0, 0, 100, 100)
-
-// The frame of the nth window in a row.
-fn slot(n: Int) -> Rect { Rect(100 * n, 0, 100, 100) }
 
 fn places(windows: [Window]) -> List<Place> { arrange(screen, windows).places }
 
@@ -54,7 +52,7 @@ test "a screen that's already tiled is left as it is" (
 ) {
   area = Rect(-1920, 30, 1920, 1050)
   var rng = random.new(seed)
-  tiles = random_tiles(area, count, edit rng)
+  tiles = shuffled_tiles(area, count, edit rng)
   windows =
     tiles.map(tile => if is_tight { window(tile, tile.width, tile.height) } else { window(tile) })
   expect arrange(area, windows).places == tiles.map(tile => Place.shown(tile))
@@ -75,8 +73,8 @@ const small_screen = Rect(0, 0, 4, 3)
 
 fn minimized(area: Rect, windows: [Window], steps: Size = fitting_steps) -> List<(Int, Reason)> {
   var found = List<(Int, Reason)>()
-  for index, place in arrange(area, windows, steps).places {
-    if place is :minimized(reason) { found.push((index, reason)) }
+  for index, why in reasons_in(arrange(area, windows, steps)) {
+    if why is some(reason) { found.push((index, reason)) }
   }
 
   found
@@ -112,11 +110,8 @@ fn expect_as_model(area: Rect, windows: [Window]) {
   given = as_given(windows)
   plans =
     plan.for_desktop(Desktop { screens: [Screen { name: "s", usable: area }], windows: given })
-  reasons = plans[0].splits.places.map(place => {
-    if place is :minimized(reason) { some(reason) } else { none }
-  })
-
-  expect reasons == model.reasons(area, windows.map(each => model.as_counted(each, given)))
+  expect reasons_in(plans[0].splits)
+    == model.reasons(area, windows.map(each => model.as_counted(each, given)))
 }
 
 fn check_against_model(edit rng: random.Rng) {
@@ -140,7 +135,7 @@ test "a full screen with one window too many, of any rank, loses just what the m
   var rng = random.new(seed)
   area = Rect(0, 0, rng.between(5, 7), rng.between(4, 5))
   extra = Rect(rng.below(5), 0, rng.between(1, 3), rng.between(1, 3))
-  tiles = random_tiles(area, rng.between(6, 8), edit rng) + [extra]
+  tiles = shuffled_tiles(area, rng.between(6, 8), edit rng) + [extra]
   var windows = tiles.map(tile => tight(tile, rng.below(3)))
   rng.shuffle(edit windows)
   expect_as_model(area, windows)
@@ -162,7 +157,7 @@ test "a full screen stays as it is when windows of lower priority come to it" (
 ) {
   area = Rect(0, 0, 1920, 1080)
   var rng = random.new(seed)
-  tiles = random_tiles(area, count, edit rng)
+  tiles = shuffled_tiles(area, count, edit rng)
   newcomers = [tight(Rect(5, 5, 50, 50), 0), tight(Rect(5, 5, 50, 50), -1)]
   expect arrange(area, tiles.map(tile => tight(tile, rng.between(1, 5))) + newcomers).places
     == tiles.map(tile => Place.shown(tile)) + [:minimized(:no_room), :minimized(:outranked)]
@@ -172,7 +167,7 @@ test "a full screen stays as it is when windows of lower priority come to it" (
 // frames keep only the tiles' columns, so the search has to find the rows again.
 fn scrambled_tiles(area: Rect, count: Int, percent: Int, seed: u64) -> List<Window> {
   var rng = random.new(seed)
-  random_tiles(area, count, edit rng).map(tile => {
+  shuffled_tiles(area, count, edit rng).map(tile => {
     frame = Rect(tile.x, rng.below(500), tile.width, rng.between(200, 900))
     window(frame, tile.width * percent / 100, tile.height * percent / 100)
   })
@@ -321,10 +316,10 @@ test "a search that gives up on a filler doesn't say that there's no room" {
   expect not attempts.any(attempt => attempt is :no_room)
 }
 
-test "the ticket's window n is shown, since a's rectangle has room for both" {
+test "a window that the search gives up on is shown, if another's rectangle holds both" {
   set_time_limit(120s)
 
-  // Each is a frame's x and width, and the minimum size, from a to o.
+  // Each is a frame's x and width, and the minimum size. Window 13 fits below window 0.
   windows = [
     (4000, 1200, 500, 400),
     (2200, 900, 400, 270),

@@ -1,22 +1,16 @@
 import random
 import ./disturbance
-import ./geometry { Axis, Rect }
-import ./layout { Place, Reason }
+import ./geometry { Rect }
+import ./layout { Place }
 import ./model
 import ./prepared { Window }
-import ./samples { all_trees, as_given, random_tiles, scene_of, tight, window }
+import ./random_splits { shuffled_tiles, tiles_in_reading_order }
+import ./samples { all_trees, as_given, reasons_in, scene_of, slot, tight, window }
 import ./search
 
 const screen = Rect(0, 0, 100, 100)
 
-// The frame of the nth window in a row.
-fn slot(n: Int) -> Rect { Rect(100 * n, 0, 100, 100) }
-
 fn places(windows: [Window]) -> List<Place> { show_more(search.arrange(screen, windows)).places }
-
-fn reasons(layout: Layout) -> List<Reason?> {
-  layout.places.map(place => if place is :minimized(reason) { some(reason) } else { none })
-}
 
 test "a row that's too wide wraps, past a window that's too large" {
   expect places([window(slot(0), 60, 1, 3), window(slot(1), 101, 1, 2), window(slot(2), 60, 1, 1)])
@@ -30,7 +24,8 @@ test "once a window isn't kept, only the others of its priority are tried" {
     window(slot(2), 1, 1, 1),
     window(slot(3), 1, 1, 0),
   ]
-  expect reasons(show_more(search.arrange(screen, windows))) == [none, :no_room, none, :outranked]
+  expect reasons_in(show_more(search.arrange(screen, windows)))
+    == [none, :no_room, none, :outranked]
 }
 
 test "windows that only fit out of reading order stay as they are, and none is gained" {
@@ -43,7 +38,7 @@ test "windows that only fit out of reading order stay as they are, and none is g
     Rect(50, 45, 50, 45),
   ]
   plain = search.arrange(screen, bricks.map(tile => tight(tile)) + [window(slot(1))])
-  expect reasons(plain) == [none, none, none, none, none, :no_room]
+  expect reasons_in(plain) == [none, none, none, none, none, :no_room]
   expect show_more(plain).places == plain.places
 }
 
@@ -62,19 +57,19 @@ test "it gains just the windows that a search of every pixel does" (seed: u64) {
   plain = search.arrange(area, prepared.from_given(as_given(windows)))
   wrapped = show_more(plain)
   counted = windows.map(each => model.as_counted(each, as_given(windows)))
-  expect reasons(wrapped)
-    == model.wrapped_reasons(area, counted, reasons(plain).map(why => why is none))
+  expect reasons_in(wrapped)
+    == model.wrapped_reasons(area, counted, reasons_in(plain).map(why => why is none))
 }
 
 test "a search for a wrapped layout that gives up says so" {
   plain = search.arrange(screen, [window(slot(0), 60, 60), window(slot(1), 60, 60)])
-  expect reasons(show_more(plain)) == [none, :no_room]
-  expect reasons(show_more(plain, steps: 0)) == [none, :not_found]
+  expect reasons_in(show_more(plain)) == [none, :no_room]
+  expect reasons_in(show_more(plain, steps: 0)) == [none, :not_found]
 }
 
 test "a window that the plain search gave up on stays not found" {
   plain = search.arrange(screen, List.filled(5, window(screen, 40, 40)), steps: 100)
-  expect reasons(show_more(plain)) == [none, none, none, none, :not_found]
+  expect reasons_in(show_more(plain)) == [none, none, none, none, :not_found]
 }
 
 test "six tight windows from a row become columns, which disturbs them less than rows" {
@@ -86,7 +81,7 @@ test "six tight windows from a row become columns, which disturbs them less than
 test "it finds the least disturbing of all the wrapped trees of five snapped windows" {
   var rng = random.new(u64(each(0..20))), effort = Effort(wrapping_steps)
   area = Rect(0, 0, 1920, 1050)
-  windows = random_tiles(Rect(0, 0, 5760, 1080), 5, edit rng)
+  windows = shuffled_tiles(Rect(0, 0, 5760, 1080), 5, edit rng)
     .map(tile => window(tile, rng.between(300, 1000), rng.between(200, 550)))
   scene = scene_of(area, windows, is_wrapped: true)
   costs = all_trees([0, 1, 2, 3, 4]).filter_map(tree => anneal.disturbance_of(scene, tree))
@@ -155,24 +150,14 @@ test "past 14 windows, a later one is still kept after one that has no room" {
   // The last only fits above all the others.
   rows = List.filled_by(19, n => window(slot(n), 100, 5))
   windows = rows + [window(slot(19), 100, 6), window(slot(20), 1, 6), window(slot(-1), 100, 5)]
-  expect reasons(show_more(search.arrange(screen, windows)))[18..]
+  expect reasons_in(show_more(search.arrange(screen, windows)))[18..]
     == [none, :no_room, :not_found, none]
-}
-
-// Cuts an area by random nested splits, and lists the tiles in reading order.
-fn tiles_as_read(area: Rect, count: Int, edit rng: random.Rng) -> List<Rect> {
-  if count == 1 { return [area] }
-  axis = if rng.below(area.width + area.height) < area.width { Axis.across } else { :down }
-  first_count = rng.between(1, count - 1)
-  (first, second) =
-    area.cut(axis, area.length(axis) * (10 * first_count + rng.between(-3, 3)) / (10 * count))
-  tiles_as_read(first, first_count, edit rng) + tiles_as_read(second, count - first_count, edit rng)
 }
 
 test "up to 14 windows are all kept if they wrap with not a pixel to spare" (seed: u64) {
   var rng = random.new(seed)
   area = Rect(0, 0, 1920, 1080)
-  tiles = tiles_as_read(area, rng.between(8, 14), edit rng)
+  tiles = tiles_in_reading_order(area, rng.between(8, 14), edit rng)
 
   // A wider frame is left of fewer others, so the search has to find the order again too.
   var windows = List.filled_by(tiles.size, at => {
@@ -214,5 +199,5 @@ test "a window that no guess has room for is gained by a cut" {
   ]
   expect count_kept(area, windows, steps: 0) < 5
   wrapped = show_more(search.arrange(area, windows, steps: 0), steps: 0)
-  expect reasons(wrapped).all(why => why is none) and not wrapped.gained.is_empty()
+  expect reasons_in(wrapped).all(why => why is none) and not wrapped.gained.is_empty()
 }
