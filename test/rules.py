@@ -21,25 +21,12 @@ SCREENS = [
     {"name": "projector", "usable": rect(-1500, 600, 800, 600)},
 ]
 AXES = [("x", "width"), ("y", "height")]
-STEPS = itertools.cycle([4, 64, 5, 8, 50, 2, 16])
 EXPLANATIONS = {
     "too_large": "its minimum size is larger than the screen",
     "no_room": "no splits fit it in with the windows kept before it",
     "not_found": "the search gave up before it found room",
     "outranked": "a window of higher priority was left out",
 }
-
-
-def random_window(rng, number, largest_minimum):
-    return {
-        "name": f"window {number}",
-        "frame": rect(rng.randint(-2000, 4000), rng.randint(-200, 900),
-                      rng.randint(300, 1900), rng.randint(200, 1000)),
-        "screen": rng.choice(["laptop", "desk", "unplugged"]),
-        "min_width": rng.randint(1, largest_minimum),
-        "min_height": rng.randint(1, largest_minimum),
-        "priority": rng.randrange(4),
-    }
 
 
 def is_left_of(a, b):
@@ -326,10 +313,11 @@ def reasons_in(reports):
     return [each["reason"] for report in reports for each in report["splits"]["minimized"]]
 
 
-def check(screens, windows):
-    """Returns the reasons that were given without --wrap, and those with it."""
+def check_desktop(title, screens, windows, step):
+    """Runs every check, with and without --wrap and `--align step`. Returns the reasons that were
+    given without --wrap, and those with it."""
+    print(f"{title}: {len(windows)} windows on {len(screens)} screens, --align {step}", flush=True)
     desktop = json.dumps({"screens": screens, "windows": windows}).encode()
-    step = next(STEPS)
     align = ["--align", str(step)]
     with ThreadPoolExecutor() as pool:
         plain, wrapped, *aligned = pool.map(lambda options: run(options, desktop),
@@ -350,15 +338,27 @@ def check(screens, windows):
     return reasons_in(plain), reasons_in(wrapped)
 
 
-def check_random(seed, screens, count, largest_minimum):
-    print(f"seed {seed}: {count} windows on {len(screens)} screens", flush=True)
+# These draw the windows of a desktop.
+
+def random_window(rng, number, largest_minimum):
+    return {
+        "name": f"window {number}",
+        "frame": rect(rng.randint(-2000, 4000), rng.randint(-200, 900),
+                      rng.randint(300, 1900), rng.randint(200, 1000)),
+        "screen": rng.choice(["laptop", "desk", "unplugged"]),
+        "min_width": rng.randint(1, largest_minimum),
+        "min_height": rng.randint(1, largest_minimum),
+        "priority": rng.randrange(4),
+    }
+
+
+def scattered_windows(seed, count, largest_minimum):
     rng = random.Random(seed)
-    return check(screens, [random_window(rng, number, largest_minimum) for number in range(count)])
+    return [random_window(rng, number, largest_minimum) for number in range(count)]
 
 
-def check_snapped(seed, screens):
+def snapped_windows(seed):
     """Three monitors have columns of snapped windows, whose frames take in invisible borders."""
-    print(f"seed {seed}: snapped windows on {len(screens)} screens", flush=True)
     rng = random.Random(seed)
     border, windows = rng.choice([1, 7, 8, 16, 17]), []
     for left in (-1920, 0, 1920):
@@ -369,49 +369,69 @@ def check_snapped(seed, screens):
                 frame = rect(x - border, y, width + 2 * border, height + border)
                 windows.append({**random_window(rng, len(windows), 400), "frame": frame})
     rng.shuffle(windows)
-    check(screens, windows)
+    return windows
 
 
-def check_heap(count):
+def heaped_windows(count):
     """No window was left of another, and none has a minimum, so the old grid breaks no rule."""
-    print(f"a heap of {count} windows", flush=True)
     rng = random.Random(count)
-    check(SCREENS[:1], [
-        {**random_window(rng, number, 1),
-         "frame": rect(rng.randint(0, 200), 0, rng.randint(300, 1300), rng.randint(300, 700))}
-        for number in range(count)])
+    return [{**random_window(rng, number, 1),
+             "frame": rect(rng.randint(0, 200), 0, rng.randint(300, 1300), rng.randint(300, 700))}
+            for number in range(count)]
 
 
-def check_crowded(seed, count):
+def crowded_windows(seed, count):
     """With equal priorities, the search gives up on many windows, and some of those are small."""
-    print(f"seed {seed}: {count} windows of one priority", flush=True)
     rng = random.Random(seed)
-    check(SCREENS[:1], [{**random_window(rng, number, rng.choice([100, 500])), "priority": 0}
-                        for number in range(count)])
+    return [{**random_window(rng, number, rng.choice([100, 500])), "priority": 0}
+            for number in range(count)]
 
 
-check_crowded(402, 80)
+def equal_windows(frames, min_width, min_height):
+    return [{"name": f"window {number}", "frame": frame, "screen": "laptop",
+             "min_width": min_width, "min_height": min_height, "priority": 0}
+            for number, frame in enumerate(frames)]
 
-for count in [2, 3, 4, 5, 7, 12, 30, 100, 1000]:
-    check_heap(count)
 
-for seed in range(300, 324):
-    check_snapped(seed, SCREENS[: 1 + seed % 3])
+def step_for(seed):
+    steps = [4, 64, 5, 8, 50, 2, 16]
+    return steps[seed % len(steps)]
 
-outcomes = [check_random(count, SCREENS[: 1 + count % 2], count, 800) for count in range(24)]
-outcomes += [check_random(200 + count, SCREENS, count, 800) for count in range(24)]
-outcomes += [check_random(100, SCREENS[:1], 100, 400), check_random(101, SCREENS[:2], 3000, 20)]
-for runs in zip(*outcomes):
-    assert {reason for reasons in runs for reason in reasons} == set(EXPLANATIONS)
 
-# Only 14 of these fit, in one row. To be sure of that takes more than the search can do.
-laptop = SCREENS[0]
-heap = {"frame": laptop["usable"], "screen": "laptop", "min_width": 97, "min_height": 400}
-windows = [{**heap, "name": f"window {number}", "priority": 0} for number in range(15)]
-assert check([laptop], windows) == (["not_found"], ["not_found"])
+def main():
+    laptop = SCREENS[:1]
+    check_desktop("crowded", laptop, crowded_windows(402, 80), step=4)
 
-# Plain rows hold these with no pixel to spare, but only 39 of them can stay columns.
-row = [{**heap, "name": f"window {number}", "frame": rect(300 * number, 0, 300, 700),
-        "min_width": 35, "min_height": 67, "priority": 0} for number in range(39 * 11)]
-random.Random(0).shuffle(row)
-assert check([laptop], row) == (["no_room"] * 390, [])
+    for count, step in [(2, 64), (3, 5), (4, 8), (5, 50), (7, 2), (12, 16), (30, 4), (100, 64),
+                        (1000, 5)]:
+        check_desktop("a heap", laptop, heaped_windows(count), step)
+
+    for seed in range(300, 324):
+        screens = SCREENS[: 1 + seed % 3]
+        check_desktop(f"snapped, seed {seed}", screens, snapped_windows(seed), step_for(seed))
+
+    # Each is a seed, the screens and the count of windows.
+    scattered = [(count, SCREENS[: 1 + count % 2], count) for count in range(24)]
+    scattered += [(200 + count, SCREENS, count) for count in range(24)]
+    outcomes = [check_desktop(f"scattered, seed {seed}", screens,
+                              scattered_windows(seed, count, 800), step_for(seed))
+                for seed, screens, count in scattered]
+    outcomes += [check_desktop("scattered", laptop, scattered_windows(100, 100, 400), step=2),
+                 check_desktop("scattered", SCREENS[:2], scattered_windows(101, 3000, 20), step=16)]
+
+    # Between them, those give every reason, both without --wrap and with it.
+    for runs in zip(*outcomes):
+        assert {reason for reasons in runs for reason in reasons} == set(EXPLANATIONS)
+
+    # Only 14 of these fit, in one row. To be sure of that takes more than the search can do.
+    heap = equal_windows([laptop[0]["usable"]] * 15, 97, 400)
+    assert check_desktop("one too many", laptop, heap, step=4) == (["not_found"], ["not_found"])
+
+    # Plain rows hold these with no pixel to spare, but only 39 of them can stay columns.
+    row = equal_windows([rect(300 * number, 0, 300, 700) for number in range(39 * 11)], 35, 67)
+    random.Random(0).shuffle(row)
+    assert check_desktop("plain rows", laptop, row, step=64) == (["no_room"] * 390, [])
+
+
+if __name__ == "__main__":
+    main()
