@@ -1,15 +1,17 @@
 # retile
 
-Retiles windows when monitors come and go. An old C module (legacy/) assigns each window to one of the attached screens, and tiles them in an equal grid. `retile` keeps that assignment, and searches nested horizontal and vertical splits that respect minimum sizes and keep which window was left of which. It prints the rectangles of both layouts, and how much each disturbs the earlier arrangement. It moves no windows itself.
+When you unplug a laptop from its monitors, all of their windows land on its one screen in a badly sized heap. `retile` works out where they should go instead. It fills each screen with windows that don't overlap, makes none smaller than its minimum size, and keeps which window was left of which. If they can't all fit, it minimizes those of the lowest priority, and names them.
+
+You give it your screens and windows as JSON, and it prints a rectangle for each window. It moves no windows itself, so that's left to your window manager or a script.
 
 ## Running it
 
-Build it with `stet build`, which needs a C compiler. Keep the folder main.foreign beside the program.
+Building it needs Stet and a C compiler. From the top of the project, run:
 
+    stet build
     tmp/main examples/undocked.json
-    tmp/main --json < examples/undocked.json
 
-In that example, six windows from three monitors come to a laptop:
+In that example, six windows from three monitors come to a laptop. It prints:
 
     Screen laptop, 1920x1050 at 1920,30
 
@@ -30,9 +32,21 @@ In that example, six windows from three monitors come to a laptop:
 
     Minimized music: no splits fit it in with the windows kept before it.
 
-It exits with 0 even if windows were minimized, with 2 for input that it can't use, and with 3 if it couldn't write its output.
+The **splits** column is the answer. It's found by splitting the screen in two, side by side or one part above the other, and splitting the parts again until each window has its own. The **old grid** column is there to compare it with. That's the equal grid of the old C module in legacy/, which also still chooses each window's screen. The **disturbance** says how much each layout differs from the way that your windows stood, so lower is better.
+
+With no file, it reads standard input. It has three options:
+
+| Option | What it does |
+|-|-|
+| `--json` | It prints [JSON](#output) for another program to read. |
+| `--wrap` | It [wraps windows into rows](#wrapping), where that shows more of them. |
+| `--align N` | It [moves the edges between windows](#aligning) to multiples of N, for a scaled display. |
+
+It exits with 0 even if windows were minimized, with 2 for input that it can't use, and with 3 if it couldn't write its output. If you move the program, keep the folder main.foreign beside it.
 
 ## Input
+
+The input is one JSON object, with every size and position in pixels:
 
     {
       "screens": [{"name": "laptop", "usable": {"x": 0, "y": 30, "width": 1920, "height": 1050}}],
@@ -40,7 +54,7 @@ It exits with 0 even if windows were minimized, with 2 for input that it can't u
                    "screen": "left", "min_width": 500, "min_height": 400, "priority": 5}]
     }
 
-`screens` are those attached now, each with its area less any panels. A window's `frame` is where it stood before the change. Its other fields are optional: the minimums are 1 and the priority is 0 unless given. A minimum of 0 is the same as leaving it out.
+`screens` are those attached now, each with its area less any panels. A window's `frame` is where it stood before the change. Only that and its `name` are required. A minimum that's left out or is 0 means that one pixel will do. The `priority` is 0 unless you give one, and the lowest are minimized first.
 
 **A window with no minimum can be crushed by one of lower priority that has one.** Priorities decide which windows are shown, and not how much room each gets. If an editor with priority 9 and no minimum shares a screen 1920 pixels wide with a video that needs 1900, the editor gets the other 20. So give a minimum to every window that has to stay usable.
 
@@ -131,7 +145,7 @@ With `--wrap`, `no_room` means that no wrapped layout holds the window with thos
 
 ## How far it searches
 
-For up to 14 windows on a screen, it tries to rule out every nested split before it minimizes one. For more, it uses quick guesses and simulated annealing, which can miss a tight fit. Either way it has a fixed allowance of work, and says `not_found` if that wasn't enough to be sure. When three monitors' windows come to one screen with equal priorities, that happens on about one screen in seven with 14 windows, and on most with 20. A fit that needs new rows and has no pixel to spare is missed now and then with 14 windows, and more often than not from 16.
+For up to 14 windows on a screen, it tries to rule out every nested split before it minimizes one. For more, it uses quick guesses and annealing, which improves a layout by many small random changes. Those can miss a tight fit. Either way it has a fixed allowance of work, and says `not_found` if that wasn't enough to be sure. When three monitors' windows come to one screen with equal priorities, that happens on about one screen in seven with 14 windows, and on most with 20. A fit that needs new rows and has no pixel to spare is missed now and then with 14 windows, and more often than not from 16.
 
 If the old grid keeps every minimum size and the order, nothing is minimized. When there are a few windows too many, the top ranks still get the search that they would by themselves.
 
@@ -141,38 +155,61 @@ Last, each window that the search gave up on is shown if cutting one of the rect
 
 `--wrap` has an allowance of its own, and likewise tries to rule out every wrapped layout of up to 14 windows. Beyond that, a window that stays minimized is usually `not_found`. With any number, it shows all that aren't too large whenever plain rows hold them. Those take the windows by their frames' left edges, in input order on a tie, start a new row whenever the next minimum width doesn't fit, and are each as tall as their largest minimum height. Wrapping usually adds less than half a second, and about a second and a half on the hardest screens. That can double the time of a slow screen, and multiply that of a quick one.
 
-## What's proved, checked and tested
+## Working on it
 
-**Proved:**
-- If a screen's splits show any window, each pixel of its usable area is in exactly one window, and no window reaches outside it.
+`stet prove` proves the rules that the code states, and `stet test --scripts` runs the tests. To read the code, start at src/plan.stet, which takes each screen through the search, the comparison with the old grid, wrapping and aligning. Every layout has to pass through src/layout.stet, which holds the rules. Each module's tests are beside it, and those in src/end_to_end/ run the whole command.
+
+## What's proved, and what's only tested
+
+In short, a layout that's printed covers the screen, loses no window, and keeps the minimum sizes, the order and the priorities. It's only tested that it shows as many windows as it could, and arranges them well.
+
+### Proved for every input
+
+About the layout:
+
+- If a screen shows any window, each pixel of its usable area is in exactly one window, and no window reaches outside it.
 - No window is lost or repeated. Each is either shown or minimized, on the screen that the C module chose.
-- A screen's `splits` in the JSON lists each of its windows once, with its own rectangle or reason. Its `wrapped_for` names just the windows that were gained, in input order.
+- Which window was left of which is worked out just as defined above. Two windows are never each left of the other, and a window with no slight overlap counts as it was given.
+- Without `--align`, if the old grid keeps every minimum size and the order, the splits show every window and disturb no more than it does, before rounding. How disturbance is measured is only tested.
+- `--align 1` leaves a layout as it is.
+
+About why a window is minimized:
+
 - `too_large` is given to just the windows that are too large for their screen. `outranked` is given to just the others that have a lower priority than one that's `no_room` or `not_found`.
-- A window only gets `no_room` if, when its turn came, a quick sum of the minimum sizes or a finished search ruled it out, and never on a guess. That those two answer rightly is only tested. If another window is `not_found`, there may still be a layout that holds them all.
-- The same goes for `no_room` with `--wrap`, and a window that was `not_found` without the option never gets it.
-- Without `--align`, if the old grid keeps every minimum size and the order, the splits show every window and disturb no more than it does, before rounding. The measure itself is only tested.
-- Aligning with N = 1 leaves a layout as it is.
-- Which window was left of which is worked out just as defined above, and two windows are never each left of the other. A window with no slight overlap counts as it was given. That the search asks for no more order than this is only tested.
+- `no_room` is never a guess, with or without `--wrap`. When that window's turn came, either the minimum sizes added up to more than the screen, or a search ran to its end without finding a fit. It's only tested that the adding and the search are right. And if another window is `not_found`, there may still be a layout that holds them all.
+- `--wrap` never turns `not_found` into `no_room`.
+
+About the input and the output:
+
 - Input that's accepted has a screen, no two screens or two windows with one name, and no screens that overlap.
 - No layout is printed if the input has a parked frame.
+- The entry that's made for a screen's `splits` in the JSON lists each of its windows once, with its own rectangle or reason. Its `wrapped_for` names just the windows that were gained, in input order. Putting those entries together and printing them is only tested, and so is the table.
 
-The proofs stop at each screen's entry for the JSON. Gathering those entries and printing them is only tested, and so is the table. They also stop at the C module, where each call is only checked for giving every window an attached screen, and a grid that the splits take is checked for covering its screen. They don't show that the program finishes without a panic.
+The proofs don't show that the program always finishes without crashing. Nor do they cover the C module. The program only checks that it gives every window an attached screen, and that its grid covers the screen whenever the splits take that grid.
 
-**Checked on every run,** with a proof that the check is sound and can't be skipped. If the search or the aligning ever broke one of these, the program would panic and print no layout.
+### Checked on every run
+
+The program checks each layout against these rules before it prints anything. If a bug ever broke one, it would crash and print no layout. It's proved that the checks can't be skipped, and can't pass a layout that breaks a rule.
+
 - No visible window is below its minimum size.
-- A window that was left of another, counting slight overlaps with any window in the input, is wholly left of it if both show on one screen. Only where `--wrap` gained a window may it be wholly above it instead.
-- Wrapping minimizes no window that's shown without it, and a screen where it gains none keeps its rectangles. That they're then aligned alike is only tested.
-- Aligning shows the same windows on the same screens, with the same reasons and the same gains. Each side of a window stays, or goes to a multiple of N that's less than N away.
-- No window is minimized while one of lower priority shows there, unless it's too large for the screen.
-- The first window of the highest priority is shown, of those that aren't too large. So a screen is only left bare if all of its windows are.
+- A window that was left of another is wholly left of it, if both show on one screen. Only where `--wrap` gained a window may it be wholly above it instead.
+- No window is minimized while one of lower priority shows on its screen, unless it's too large for that screen.
+- Of the windows that aren't too large, the first with the highest priority is shown. So a screen is only left bare if none of its windows would fit even alone.
+- Wrapping minimizes no window that's shown without it, and a screen where it gains none keeps its rectangles. It's only tested that `--align` then moves them in the same way.
+- Aligning doesn't change which windows are shown, on which screens, why the others are minimized, or which were gained by wrapping. Each side of a window stays, or goes to a multiple of N that's less than N away.
 
-**Only tested:**
-- That windows are minimized only when they have to be, and so that `no_room` is true. That takes in the exhaustive search, the quick sum, and trying later windows to fill holes. The windows and their reasons are compared with a search of every pixel, for up to six loose windows, for up to eight that crowd each other across two screens, and for full screens of up to nine with one too many. Larger sets are known to fit: 10 and 20 with their rows scrambled, tiled screens of up to 40 with two too many, and old grids of up to 40.
-- That up to three windows of lower rank don't displace any on a tight screen of up to 22 that were all shown. The claims alone would allow `not_found` for any window but the first.
-- That no `not_found` window fits by a cut, and that those it outranked get their turn. Screens of up to 12 windows, where the search has little or no allowance, are compared with a cut at every pixel, with and without `--wrap`. test/rules.py checks the built program's crowded screens too.
-- That rows and columns are shared in proportion. In drawn splits of up to 16 windows, wrapped or not, no way of moving the edges gives a window two more pixels at the cost of those with larger shares.
-- That the disturbance is low. Four windows are compared with every possible tree, and a screen whose frames are already its nested splits stays as it is.
-- That a wrapped layout's splits are in reading order, that `--wrap` gains just the windows that it should, and so that its `no_room` is true. Up to seven windows are compared with a search of every pixel. Larger sets are known to fit: up to 14 with no pixel to spare, and plain rows of up to 429. The disturbance of five wrapped windows is compared with every possible tree.
-- That `--align` moves every edge to its nearest multiple where no window would be too small, that it only holds one back for a minimum size or the order, and that the border stays. The claims alone would allow it to move nothing. Up to five edges are compared with every possible move.
-- The C module's assignment and grid, the measure of disturbance, the count of pairs out of order, and what's printed. test/rules.py works those out again for the built program, with up to three screens and 3,000 windows, with and without `--wrap` and `--align`. It checks the JSON pixel by pixel, and the table against the JSON.
-- Reading the options and the input, the messages and the exit codes, and that good input isn't refused. That includes that nothing is wrapped or aligned unless you ask for it.
+### Only tested
+
+Many of these tests use screens that are a few pixels wide, where a separate, slow program can try every split at every pixel to get the right answer.
+
+| What should hold | How it's tested |
+|-|-|
+| A window is only minimized when it has to be, so `no_room` is true. No more order is asked for than is defined above. | The answers are compared with the slow program's for up to six scattered windows, eight that crowd two screens, and nine on a screen that's one too full. Larger sets are built to fit: 10 and 20 windows with their rows scrambled, full screens of up to 40 that two more come to, and old grids of up to 40. |
+| The search doesn't give up too soon. Nothing that's proved would stop it from giving up on every window but the first. | Up to three less important windows come to a tight screen of up to 22, and mustn't displace any. |
+| No `not_found` window fits by cutting a shown one in two. Once one is cut in, those that it outranked get their turn. | The search is made to give up early on up to 12 windows, with and without `--wrap`, and a cut is then tried at every pixel. Crowded screens of full size are checked too. |
+| Rows and columns are shared in proportion. | In random splits of up to 16 windows, wrapped or not, no way of moving the edges gives a window two more pixels at the cost of those with larger shares. |
+| The disturbance is low. | The layouts of four windows, and of five wrapped ones, are compared with every other way to nest them. A screen that's already in nested splits has to stay as it is. |
+| `--wrap` keeps reading order and gains just the windows that it should, so its `no_room` is true. | The answers are compared with the slow program's for up to seven windows. Larger sets are built to fit: up to 14 with no pixel to spare, and plain rows of up to 429. |
+| `--align` moves each edge to its nearest multiple, unless a minimum size or the order holds it back, and leaves the border. Nothing that's proved would stop it from moving no edge at all. | The result for up to five edges is compared with every possible move. |
+| The C module's choice of screens and its grid are right, and so are the disturbance, the count of pairs out of order, and what's printed. | test/rules.py works them out again for up to three screens and 3,000 windows, with and without `--wrap` and `--align`. It checks the JSON pixel by pixel, and the table against the JSON. |
+| The options and the input are read rightly, and good input isn't refused. Nothing is wrapped or aligned unless you ask for it. | The command is run on examples, and its output, messages and exit codes are compared with the expected ones. |
