@@ -17,7 +17,10 @@ fn aligned_spans(outline: Outline, area: Rect, rects: [Rect], step: Step) -> Lis
   // No pane's line moves here, but the fences get their positions.
   var wishes = List.filled(outline.spacing.line_count, 0)
   wishes[end_line] = area.length(outline.axis)
-  for pane, (start, _) in outline.edges { wishes[start] = rects[pane].start(outline.axis) - origin }
+  for pane, gap in outline.pane_gaps {
+    wishes[outline.spacing.gaps[gap].before] = rects[pane].start(outline.axis) - origin
+  }
+
   latest = outline.latest(area) else panic("the rectangles keep every gap")
   unaligned = outline.spacing.nearest(wishes, latest).map(offset => origin + offset)
 

@@ -60,7 +60,7 @@ pub fn unless_beaten(layout: Layout, cells: [Rect]) -> Layout {
     or disturbance.total(area, windows, cells) < disturbance.total(area, windows, layout.rects())
   if not is_beaten { return layout }
 
-  // Without this step, the prover only gets the last claim by a long search.
+  // Without this step, the last claim takes several times as long to prove.
   prove not is_no_worse(layout, cells)
 
   grid = Layout(area, windows, [], as_tiling(cells, layout))

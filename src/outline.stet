@@ -11,8 +11,8 @@ pub data Split { line: Line, start: Line, end: Line, first_scaled: Int, second_s
 pub type Outline {
   pub readonly axis: Axis,
   pub readonly spacing: Spacing,
-  pub readonly splits: List<Split>,        // Each comes after those inside it.
-  pub readonly edges: List<(Line, Line)>,  // Each pane's two lines.
+  pub readonly splits: List<Split>,    // Each comes after those inside it.
+  pub readonly pane_gaps: List<Size>,  // For each pane, the index of the gap that it fills.
 }
 
 // A wrapped scene's order is kept by the tree itself, wherever its splits go.
@@ -25,7 +25,7 @@ pub fn Outline.new(scene: Scene, tree: Tree, axis: Axis) -> Outline {
     axis,
     spacing: if needs_fences(scene, axis) { Spacing.with_fences(scene) } else { Spacing() },
     splits: [],
-    edges: List.filled(scene.panes.size, (start_line, end_line)),
+    pane_gaps: List.filled(scene.panes.size, Size(0)),
   }
 
   _ = outline.add(scene, tree, start_line, end_line)
@@ -37,8 +37,8 @@ fn Outline.add(edit self, scene: Scene, tree: Tree, start: Line, end: Line) -> I
   match tree {
     :leaf(index) => {
       pane = scene.panes[index]
-      @edges[index] = (start, end)
-      @spacing.add_pane(start, end, pane.minimum(@axis), pane.frame.length(@axis))
+      @pane_gaps[index] = @spacing.gaps.size
+      @spacing.keep_apart(start, end, pane.minimum(@axis))
       if needs_fences(scene, @axis) { @spacing.keep_in_order(scene, index, start, end) }
       max(pane.scaled_frame.length(@axis), 1)
     }
@@ -65,8 +65,10 @@ pub data Span { start: Int, length: Int }
 
 // Returns each pane's span, given how far each line is from `origin`.
 pub fn Outline.spans(self, positions: [Int], origin: Int = 0) -> List<Span> {
-  @edges.map(((start, end)) => {
-    Span { start: origin + positions[start], length: positions[end] - positions[start] }
+  @pane_gaps.map(index => {
+    gap = @spacing.gaps[index]
+    start = positions[gap.before]
+    Span { start: origin + start, length: positions[gap.after] - start }
   })
 }
 

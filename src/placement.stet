@@ -25,8 +25,8 @@ fn in_proportion(outline: Outline, length: Int) -> List<Int> {
 }
 
 // `latest` is what the outline's method of that name returned.
-fn placed_spans(outline: Outline, area: Rect, latest: [Int]) -> List<Span> {
-  length = area.length(outline.axis)
+fn placed_spans(scene: Scene, outline: Outline, latest: [Int]) -> List<Span> {
+  length = scene.area.length(outline.axis)
 
   // These go by the scaled frames. Disturbance is measured against those, so where they're already
   // this tree's splits, this gives them back to the pixel.
@@ -37,10 +37,10 @@ fn placed_spans(outline: Outline, area: Rect, latest: [Int]) -> List<Span> {
   // sharing goes by the frames as given, since it may stretch a pane that scaling rounded to a
   // pixel or to none, and would multiply that error.
   if outline.splits.any(split => positions[split.line] != wishes[split.line]) {
-    positions = outline.spacing.nearest(sharing.wishes(outline.spacing, length), latest)
+    positions = outline.spacing.nearest(sharing.wishes(scene, outline), latest)
   }
 
-  outline.spans(positions, origin: area.start(outline.axis))
+  outline.spans(positions, origin: scene.area.start(outline.axis))
 }
 
 // Returns each pane's rectangle, or none if no positions keep the minimum sizes and the order.
@@ -50,7 +50,7 @@ pub fn place(scene: Scene, tree: Tree) -> List<Rect>? {
   lowest = try down.latest(scene.area)
   across = Outline(scene, tree, :across)
   rightmost = try across.latest(scene.area)
-  rects_from(placed_spans(across, scene.area, rightmost), placed_spans(down, scene.area, lowest))
+  rects_from(placed_spans(scene, across, rightmost), placed_spans(scene, down, lowest))
 }
 
 // Says whether `place` would succeed, with less work.

@@ -3,7 +3,6 @@
 // A pane may have to stay left of one in another row, so a split's position can depend on splits
 // anywhere in the tree. Every such rule is a least distance between two lines, and they're solved
 // together as longest paths, by Bellman and Ford's method.
-import ./desktop { Pixels }
 import ./scene { Scene }
 
 pub type Line = Size
@@ -12,9 +11,8 @@ pub type Line = Size
 pub const start_line = 0
 pub const end_line = 1
 
-// Two lines that have to be at least `pixels` apart. If a pane that takes a share of the room fills
-// the gap, `frame_length` is the length of its frame as given.
-pub data Gap { before: Line, after: Line, pixels: Int, frame_length: Pixels? = none }
+// Two lines that have to be at least `pixels` apart.
+pub data Gap { before: Line, after: Line, pixels: Int }
 
 pub type Spacing { pub readonly line_count: Size = 2, pub readonly gaps: List<Gap> = [] }
 
@@ -38,16 +36,6 @@ pub fn Spacing.add_line(edit self) -> Line {
 
 pub fn Spacing.keep_apart(edit self, before: Line, after: Line, pixels: Int) {
   @gaps.push(Gap { before, after, pixels })
-}
-
-pub fn Spacing.add_pane(
-  edit self,
-  before: Line,
-  after: Line,
-  minimum: Pixels,
-  frame_length: Pixels,
-) {
-  @gaps.push(Gap { before, after, pixels: minimum, frame_length })
 }
 
 // `left` and `right` are the pane's edges. This needs a Spacing with fences.
